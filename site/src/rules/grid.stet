@@ -1,0 +1,24 @@
+// The beach is a honeycomb of seven rows, which have seven and eight cells by turns. Cells are
+// numbered in reading order, starting from the sea.
+
+pub const cell_count = 52
+
+// Columns are counted in half cells, so that the short rows have the odd ones.
+const column_count = 15
+
+pub type Cell = Int where 0 <= it < cell_count
+
+pub const cells: List<Cell> = List.filled_by(cell_count, cell => Cell(cell))
+
+pub fn row(cell: Cell) -> Int { (2 * cell + 1) / column_count }
+
+pub fn column(cell: Cell) -> Int { (2 * cell + 1) % column_count }
+
+// How many cells apart two cells are, as the gull flies.
+pub fn distance(a: Cell, b: Cell) -> Int {
+  down = (row(a) - row(b)).abs()
+  across = (column(a) - column(b)).abs()
+  down + max(0, (across - down) / 2)
+}
+
+pub fn touches(a: Cell, b: Cell) -> Bool { distance(a, b) == 1 }
