@@ -1,0 +1,92 @@
+// Who takes a vacant shell, and who takes the one that they leave.
+import ./beach { Beach, ShellSize }
+import ./grid { Cell }
+import ./walking { can_reach, walking_distance, walks_from }
+
+pub const tightest_squeeze = 6
+
+pub type Squeeze = Int where 0 <= it <= tightest_squeeze
+
+// A crab molts to fill each shell that it takes, so its size is its shell's. All that it grows
+// after that is squeeze.
+pub data Crab { home: Cell, size: ShellSize, squeeze: Squeeze = 0 }
+
+// A crab's place in the list of crabs, which is in the order that they came ashore.
+pub type CrabId = Size
+
+pub data Shell { cell: Cell, size: ShellSize }
+
+// `line` is everyone who lined up for the shell, including the crab that got it.
+pub data Move { crab: CrabId, into: Shell, line: List<CrabId> }
+
+pub fn Crab.shell(self) -> Shell { Shell { cell: @home, size: @size } }
+
+spec fn may_take(crab: Crab, shell: Shell, beach: Beach) -> Bool {
+  crab.size < shell.size and can_reach(beach, crab.home, shell.cell)
+}
+
+// The crabs that can reach the shell and fit inside, with the biggest first.
+pub fn line_up(beach: Beach, crabs: [Crab], shell: Shell) -> List<CrabId> {
+  claim every id in result { id < crabs.size and may_take(crabs[id], shell, beach) }
+  claim every id in 0..crabs.size {
+    if may_take(crabs[id], shell, beach) { result.has(id) }
+  }
+
+  claim every i in 1..result.size { crabs[result[i - 1]].size >= crabs[result[i]].size }
+
+  walks = walks_from(beach, shell.cell)
+  var line = List<CrabId>()
+  for id, crab in crabs {
+    if crab.size < shell.size and walks[crab.home].steps <= walking_distance { line.push(id) }
+  }
+
+  line.sorted_by(id => -crabs[id].size)
+}
+
+// A tie goes to whoever is ahead in the line.
+fn most_cramped(crabs: [Crab], line: [CrabId]) -> CrabId? { line.max_by(id => crabs[id].squeeze) }
+
+// The shell that's vacant once `moves` have been made, if `first` was vacant before them.
+pub fn left_vacant(crabs: [Crab], first: Shell, moves: [Move]) -> Shell {
+  if moves.last() is some(move) { crabs[move.crab].shell() } else { first }
+}
+
+pub spec fn is_fair(move: Move, beach: Beach, crabs: [Crab]) -> Bool {
+  move.crab < crabs.size and may_take(crabs[move.crab], move.into, beach) and every other in crabs {
+    if may_take(other, move.into, beach) { other.squeeze <= crabs[move.crab].squeeze }
+  }
+}
+
+// Each shell goes to the most cramped crab that may take it, each move is into the shell that the
+// last one left, and the chain doesn't stop while anyone could move.
+pub spec fn is_chain(moves: [Move], beach: Beach, crabs: [Crab], first: Shell) -> Bool {
+  (every i in 0..moves.size { is_fair(moves[i], beach, crabs) })
+    and (every i in 0..moves.size { moves[i].into == left_vacant(crabs, first, moves[..i]) })
+    and every crab in crabs { not may_take(crab, left_vacant(crabs, first, moves), beach) }
+}
+
+// The vacancies only get smaller, so a crab that has moved fits no later one, even at its old size.
+// That's why the whole chain can be worked out before anyone moves.
+pub fn find_chain(beach: Beach, crabs: [Crab], first: Shell) -> List<Move> {
+  claim is_chain(result, beach, crabs, first)
+  claim every later in 0..result.size {
+    every earlier in 0..later { result[earlier].crab != result[later].crab }
+  }
+
+  var moves = List<Move>(), vacant = first
+  loop {
+    decreases vacant.size
+    invariant every i in 0..moves.size { is_fair(moves[i], beach, crabs) }
+    invariant vacant == left_vacant(crabs, first, moves)
+    invariant every i in 0..moves.size { moves[i].into == left_vacant(crabs, first, moves[..i]) }
+    invariant every move in moves { crabs[move.crab].size >= vacant.size }
+    invariant every later in 0..moves.size {
+      every earlier in 0..later { moves[earlier].crab != moves[later].crab }
+    }
+
+    line = line_up(beach, crabs, vacant)
+    crab = most_cramped(crabs, line) else return moves
+    moves.push(Move { crab, into: vacant, line })
+    vacant = crabs[crab].shell()
+  }
+}
