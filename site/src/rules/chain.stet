@@ -65,13 +65,17 @@ pub spec fn is_chain(moves: [Move], beach: Beach, crabs: [Crab], first: Shell) -
     and every crab in crabs { not may_take(crab, left_vacant(crabs, first, moves), beach) }
 }
 
+pub spec fn nobody_moves_twice(moves: [Move]) -> Bool {
+  every later in 0..moves.size {
+    every earlier in 0..later { moves[earlier].crab != moves[later].crab }
+  }
+}
+
 // The vacancies only get smaller, so a crab that has moved fits no later one, even at its old size.
 // That's why the whole chain can be worked out before anyone moves.
 pub fn find_chain(beach: Beach, crabs: [Crab], first: Shell) -> List<Move> {
   claim is_chain(result, beach, crabs, first)
-  claim every later in 0..result.size {
-    every earlier in 0..later { result[earlier].crab != result[later].crab }
-  }
+  claim nobody_moves_twice(result)
 
   var moves = List<Move>(), vacant = first
   loop {
@@ -80,9 +84,7 @@ pub fn find_chain(beach: Beach, crabs: [Crab], first: Shell) -> List<Move> {
     invariant vacant == left_vacant(crabs, first, moves)
     invariant every i in 0..moves.size { moves[i].into == left_vacant(crabs, first, moves[..i]) }
     invariant every move in moves { crabs[move.crab].size >= vacant.size }
-    invariant every later in 0..moves.size {
-      every earlier in 0..later { moves[earlier].crab != moves[later].crab }
-    }
+    invariant nobody_moves_twice(moves)
 
     line = line_up(beach, crabs, vacant)
     crab = most_cramped(crabs, line) else return moves

@@ -1,0 +1,113 @@
+// The beach and its crabs, and what one turn does to them.
+import ./beach { Beach, Tile, bare_beach, growth }
+import ./chain {
+  Crab, Move, Shell, Squeeze, find_chain, is_chain, left_vacant, nobody_moves_twice,
+  tightest_squeeze,
+}
+import ./grid { Cell }
+
+pub type Village { pub readonly beach: Beach, pub readonly crabs: List<Crab> }
+  // A crab has just one home, so this says that every crab has exactly one shell.
+  claim all_have_shells(@beach, @crabs)
+  // No shell has two owners.
+  claim none_share(@crabs)
+
+pub data Occupied { cell: Cell }
+
+spec fn all_have_shells(beach: Beach, crabs: [Crab]) -> Bool {
+  every crab in crabs { beach[crab.home] == Tile.shell(crab.size) }
+}
+
+spec fn none_share(crabs: [Crab]) -> Bool {
+  every a in 0..crabs.size {
+    every b in 0..crabs.size { a == b or crabs[a].home != crabs[b].home }
+  }
+}
+
+pub fn Village.new() -> Village { Village { beach: bare_beach(), crabs: [] } }
+
+pub fn Village.is_open(self, cell: Cell) -> Bool { @beach[cell] == :sand }
+
+// Lays out part of a village before play begins. A shell comes with a crab in it.
+pub fn Village.lay(edit self, cell: Cell, tile: Tile, squeeze: Squeeze = 1) {
+  if not @is_open(cell) { fail Occupied { cell } }
+  @beach[cell] = tile
+  if tile is :shell(size) { @crabs.push(Crab { home: cell, size, squeeze }) }
+}
+
+// Plays a whole turn: the tile is set down, a shell starts its chain, and then everyone grows.
+pub fn Village.place(edit self, cell: Cell, tile: Tile) -> List<Move> {
+  claim succeeds == old @is_open(cell)
+  claim if fails { identical(self, old self) }
+  claim if succeeds { @beach[cell] == tile }
+  claim every other: Cell { other == cell or @beach[other] == old @beach[other] }
+  claim if succeeds and tile is :shell(size) {
+    is_chain(result, @beach, old @crabs, Shell { cell, size })
+  }
+
+  claim if succeeds and tile is not :shell(_) { result.is_empty() }
+  claim if succeeds { have_moved(@crabs, old @crabs, result) }
+
+  // Whatever the rules say, nobody may be driven off the beach or end up in a smaller shell.
+  claim @crabs.size >= old @crabs.size
+  claim every id, crab in old @crabs { @crabs[id].size >= crab.size }
+
+  if not @is_open(cell) { fail Occupied { cell } }
+  @beach[cell] = tile
+  var moves = List<Move>()
+  if tile is :shell(size) {
+    moves = find_chain(@beach, @crabs, Shell { cell, size })
+    rehouse(edit @crabs, @beach, Shell { cell, size }, moves)
+  }
+
+  grow(edit @crabs, @beach)
+  moves
+}
+
+// Each crab in the chain has moved once, into the shell that it won, and nobody else has moved.
+spec fn have_moved(after: [Crab], before: [Crab], moves: [Move]) -> Bool {
+  after.size >= before.size
+    and (every move in moves {
+      move.crab < before.size and after[move.crab].shell() == move.into
+    })
+    and nobody_moves_twice(moves)
+    and every id in 0..before.size {
+      after[id].shell() == before[id].shell() or any move in moves { move.crab == id }
+    }
+}
+
+// Makes the moves. The shell that nobody can use then goes to a newcomer from the sea.
+fn rehouse(edit crabs: List<Crab>, beach: Beach, first: Shell, moves: [Move]) {
+  proved require all_have_shells(beach, crabs) and none_share(crabs)
+  proved require beach[first.cell] == Tile.shell(first.size)
+  proved require every crab in crabs { crab.home != first.cell }
+  proved require is_chain(moves, beach, crabs, first)
+  proved require nobody_moves_twice(moves)
+  claim all_have_shells(beach, crabs) and none_share(crabs)
+  claim have_moved(crabs, old crabs, moves)
+
+  spec before = crabs
+  var vacant = first
+  for done, move in moves {
+    invariant crabs.size == before.size and have_moved(crabs, before, moves[..done])
+    invariant every i in done..moves.size { crabs[moves[i].crab] == before[moves[i].crab] }
+    invariant all_have_shells(beach, crabs) and none_share(crabs)
+    invariant vacant == left_vacant(before, first, moves[..done])
+    invariant beach[vacant.cell] == Tile.shell(vacant.size)
+    invariant every crab in crabs { crab.home != vacant.cell }
+
+    vacant = crabs[move.crab].shell()
+    crabs[move.crab] = Crab { home: move.into.cell, size: move.into.size }
+  }
+
+  crabs.push(Crab { home: vacant.cell, size: vacant.size })
+}
+
+fn grow(edit crabs: List<Crab>, beach: Beach) {
+  claim crabs.size == old crabs.size
+  claim every id, crab in old crabs { crabs[id].shell() == crab.shell() }
+
+  for edit crab in crabs {
+    crab.squeeze = min(crab.squeeze + growth(beach, crab.home), tightest_squeeze)
+  }
+}
