@@ -22,3 +22,5 @@ pub fn distance(a: Cell, b: Cell) -> Int {
 }
 
 pub fn touches(a: Cell, b: Cell) -> Bool { distance(a, b) == 1 }
+
+pub fn neighbors(cell: Cell) -> List<Cell> { cells.filter(other => touches(cell, other)) }

@@ -1,5 +1,3 @@
-fn neighbors(cell: Cell) -> List<Cell> { cells.filter(other => touches(cell, other)) }
-
 test "the rows have seven and eight cells by turns" {
   expect List.filled_by(7, n => cells.count(cell => row(cell) == n)) == [7, 8, 7, 8, 7, 8, 7]
 }

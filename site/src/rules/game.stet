@@ -1,0 +1,66 @@
+// A game: the village, the pieces that are dealt, and the score.
+import ./beach { Tile }
+import ./chain { Move }
+import ./grid { Cell }
+import ./village { Village }
+
+const hand_size = 4
+
+// `card` is a place in the hand.
+pub data Play { card: Size, cell: Cell }
+
+// All that a play did, or would do.
+pub data Turn { cell: Cell, tile: Tile, before: Village, after: Village, moves: List<Move> }
+
+// How much squeeze the chain relieves.
+pub fn Turn.relief(self) -> Int { @moves.sum(move => Int(@before.crabs[move.crab].squeeze)) }
+
+pub fn Turn.joy(self) -> Int { @moves.size * @relief() }
+
+pub type Game {
+  pub readonly village: Village,
+  pub readonly hand: List<Tile>,
+  pub readonly deck: List<Tile>,
+  pub readonly turns_left: Size,
+  pub readonly longest_chain: Size = 0,
+  pub readonly joy: Int = 0,
+}
+
+pub fn Game.new(take village: Village, pieces: [Tile], turns: Size) -> Game {
+  require turns <= pieces.size
+
+  held = min(hand_size, pieces.size)
+  Game { village, hand: pieces[..held], deck: pieces[held..], turns_left: turns }
+}
+
+pub fn Game.is_over(self) -> Bool { @turns_left == 0 }
+
+// What a play would do, or none if it isn't allowed.
+pub fn Game.forecast(self, play: Play) -> Turn? {
+  claim (result is none)
+    == (@is_over() or play.card >= @hand.size or not @village.is_open(play.cell))
+
+  if @is_over() { return none }
+  tile = try @hand.get(play.card)
+  var after = @village
+  moves = after.place(play.cell, tile) catch _ { return none }
+  Turn { cell: play.cell, tile, before: @village, after, moves }
+}
+
+pub fn Game.play(edit self, play: Play) -> Turn? {
+  claim identical(result, old @forecast(play))
+  claim if result is none { identical(self, old self) }
+  claim if result is some(turn) {
+    identical(@village, turn.after)
+      and @turns_left == old @turns_left - 1
+      and @longest_chain == max(old @longest_chain, turn.moves.size)
+  }
+
+  turn = try @forecast(play)
+  @village = turn.after
+  @turns_left -= 1
+  @longest_chain = max(@longest_chain, turn.moves.size)
+  @joy += turn.joy()
+  if @deck.is_empty() { _ = @hand.remove(play.card) } else { @hand[play.card] = @deck.remove(0) }
+  turn
+}
