@@ -25,7 +25,8 @@ spec fn may_take(crab: Crab, shell: Shell, beach: Beach) -> Bool {
   crab.size < shell.size and can_reach(beach, crab.home, shell.cell)
 }
 
-// The crabs that can reach the shell and fit inside, with the biggest first.
+// The crabs that can reach the shell and fit inside, with the biggest first. Crabs of one size
+// stand in the order of their homes, starting from the sea.
 pub fn line_up(beach: Beach, crabs: [Crab], shell: Shell) -> List<CrabId> {
   claim every id in result { id < crabs.size and may_take(crabs[id], shell, beach) }
   claim every id in 0..crabs.size {
@@ -40,7 +41,7 @@ pub fn line_up(beach: Beach, crabs: [Crab], shell: Shell) -> List<CrabId> {
     if crab.size < shell.size and walks[crab.home].steps <= walking_distance { line.push(id) }
   }
 
-  line.sorted_by(id => -crabs[id].size)
+  line.sorted_by(id => (-crabs[id].size, crabs[id].home))
 }
 
 // A tie goes to whoever is ahead in the line.

@@ -22,9 +22,10 @@ test "the line is by size, but the most cramped crab gets the shell" {
   expect move.line == [1, 2, 0] and move.crab == 0
 }
 
-test "a tie goes to the bigger crab, and then to the one who came ashore first" {
+test "a tie goes to the bigger crab, and then to the one nearer the sea, or farther left" {
   expect movers(chain_among([(17, 1, 6), (19, 4, 6)], 18, 5)) == [1]
-  expect movers(chain_among([(20, 4, 6), (17, 4, 6)], 18, 5)) == [0]
+  expect movers(chain_among([(17, 4, 6), (11, 4, 6)], 18, 5)) == [1]
+  expect movers(chain_among([(20, 4, 6), (17, 4, 6)], 18, 5)) == [1]
 }
 
 test "a crab that doesn't fit or can't reach is passed over, however cramped" {

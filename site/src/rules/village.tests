@@ -52,16 +52,14 @@ fn has_way(beach: Beach, trail: [Cell], goal: Cell) -> Bool {
   })
 }
 
+fn rank(crab: Crab) -> (Int, Int, Int) { (crab.squeeze, crab.size, -crab.home) }
+
 fn model_chain(edit crabs: List<Crab>, beach: Beach, vacancy: Cell) {
   :shell(size) = beach[vacancy] else return
   var winner: Int? = none
   for id, crab in crabs {
     if crab.size >= size or not has_way(beach, [crab.home], vacancy) { continue }
-    if winner is some(best)
-        and (crabs[best].squeeze, crabs[best].size) >= (crab.squeeze, crab.size) {
-      continue
-    }
-
+    if winner is some(best) and rank(crabs[best]) > rank(crab) { continue }
     winner = id
   }
 
