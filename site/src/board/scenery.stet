@@ -1,0 +1,30 @@
+// Everything that lies on the beach.
+import ../rules/beach { Beach }
+import ../rules/grid { cells, neighbors }
+import ./geometry { center }
+import ./tile_art { Lane, TileArt }
+
+pub view Scenery(beach: Beach) {
+  <g class="scenery">
+    <Lane path={lane_network(beach)}/>
+    for cell, tile in beach key cell {
+      if tile is :sand | :lane { continue }
+      <g transform={center(cell).translate()}><g class="dropped"><TileArt tile={tile}/></g></g>
+    }
+  </g>
+}
+
+// The lanes are one path, so that they join each other and the shells beside them without seams.
+fn lane_network(beach: Beach) -> Text {
+  var path = ""
+  for cell in cells.filter(cell => beach[cell] == :lane) {
+    path.add("M{center(cell).pair()}m-10 0h20")
+    for next in neighbors(cell) {
+      if beach[next] is :shell(_) or (beach[next] == :lane and next > cell) {
+        path.add("M{center(cell).pair()}L{center(next).pair()}")
+      }
+    }
+  }
+
+  path
+}
