@@ -1,4 +1,5 @@
 // A game: the village, the pieces that are dealt, and the score.
+import json { Json }
 import ./beach { Tile }
 import ./chain { Move }
 import ./grid { Cell }
@@ -8,9 +9,10 @@ const hand_size = 4
 
 // `card` is a place in the hand.
 pub data Play { card: Size, cell: Cell }
+pub Play is Json
 
 // All that a play did, or would do.
-pub data Turn { cell: Cell, tile: Tile, before: Village, after: Village, moves: List<Move> }
+pub data Turn { play: Play, tile: Tile, before: Village, after: Village, moves: List<Move> }
 
 // How much squeeze the chain relieves.
 pub fn Turn.relief(self) -> Int { @moves.sum(move => Int(@before.crabs[move.crab].squeeze)) }
@@ -22,6 +24,7 @@ pub type Game {
   pub readonly hand: List<Tile>,
   pub readonly deck: List<Tile>,
   pub readonly turns_left: Size,
+  pub readonly turns: List<Turn> = [],
   pub readonly longest_chain: Size = 0,
   pub readonly joy: Int = 0,
 }
@@ -35,6 +38,8 @@ pub fn Game.new(take village: Village, pieces: [Tile], turns: Size) -> Game {
 
 pub fn Game.is_over(self) -> Bool { @turns_left == 0 }
 
+pub fn Game.plays(self) -> List<Play> { @turns.map(turn => turn.play) }
+
 // What a play would do, or none if it isn't allowed.
 pub fn Game.forecast(self, play: Play) -> Turn? {
   claim (result is none)
@@ -44,7 +49,7 @@ pub fn Game.forecast(self, play: Play) -> Turn? {
   tile = try @hand.get(play.card)
   var after = @village
   moves = after.place(play.cell, tile) catch _ { return none }
-  Turn { cell: play.cell, tile, before: @village, after, moves }
+  Turn { play, tile, before: @village, after, moves }
 }
 
 pub fn Game.play(edit self, play: Play) -> Turn? {
@@ -59,6 +64,7 @@ pub fn Game.play(edit self, play: Play) -> Turn? {
   turn = try @forecast(play)
   @village = turn.after
   @turns_left -= 1
+  @turns.push(turn)
   @longest_chain = max(@longest_chain, turn.moves.size)
   @joy += turn.joy()
   if @deck.is_empty() { _ = @hand.remove(play.card) } else { @hand[play.card] = @deck.remove(0) }

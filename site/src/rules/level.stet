@@ -1,0 +1,44 @@
+// What can be played: a day on a numbered beach, or a puzzle.
+import json { Json }
+import ./day
+import ./game { Game, Play }
+import ./puzzles { Puzzle, puzzles }
+
+pub const puzzle_count = puzzles.size
+
+pub type PuzzleNumber = Int where 1 <= it <= puzzle_count
+
+pub type Level = beach(u32) | puzzle(PuzzleNumber)
+pub Level is Json
+
+pub fn puzzle(number: PuzzleNumber) -> Puzzle { puzzles[number - 1] }
+
+pub fn Level.title(self) -> Text {
+  match self {
+    :beach(number) => "Beach {number}"
+    :puzzle(number) => "{number}. {puzzle(number).name}"
+  }
+}
+
+// The length of chain that earns each star.
+pub fn Level.goals(self) -> List<Size> {
+  match self {
+    :beach(_) => [6, 8, 10]
+    :puzzle(number) => [puzzle(number).goal]
+  }
+}
+
+// A game is saved as its plays, so a damaged save can't make a village that breaks the rules. It
+// just stops at the first play that isn't allowed.
+pub fn Level.replay(self, plays: [Play]) -> Game {
+  var game = match self {
+    :beach(number) => day.deal(number)
+    :puzzle(number) => puzzle(number).start()
+  }
+
+  for play in plays {
+    if game.play(play) is none { break }
+  }
+
+  game
+}

@@ -1,0 +1,27 @@
+// What's remembered of each level that has been played.
+import json { Json }
+import ./game { Game, Play }
+import ./level { Level }
+
+pub data Visit { level: Level, plays: List<Play> = [], best_chain: Size = 0, best_joy: Int = 0 }
+pub Visit is Json
+
+// The latest visit comes first.
+pub data Logbook { visits: List<Visit> = [] }
+pub Logbook is Json
+
+pub fn Logbook.visit(self, level: Level) -> Visit {
+  @visits.first_where(visit => visit.level == level) else Visit { level }
+}
+
+// The records stand even if the turns that set them are undone.
+pub fn Logbook.record(edit self, level: Level, game: Game) {
+  earlier = @visit(level)
+  @visits.retain(visit => visit.level != level)
+  @visits.insert(0, Visit {
+    level,
+    plays: game.plays(),
+    best_chain: max(earlier.best_chain, game.longest_chain),
+    best_joy: max(earlier.best_joy, game.joy),
+  })
+}
