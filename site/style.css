@@ -19,3 +19,10 @@
   --teal: #0d7285;
   --gold: #f5b324;
 }
+
+.paper {
+  padding: 0.7rem 0.9rem;
+  border-radius: var(--radius);
+  background: var(--paper);
+  box-shadow: 0 3px 0 var(--driftwood);
+}

@@ -1,10 +1,28 @@
-.page { min-height: 100dvh; background: var(--sand); overflow: clip }
+.page {
+  min-height: 100dvh;
+  overflow: clip;
+  background: var(--sand);
+  color: var(--ink);
+  transition: --deep 2s, --shallows 2s, --sand 2s;
+}
 
-/* The beach is as large as the window's height allows. */
-main {
-  display: grid;
-  grid-template-columns: minmax(0, max(30rem, (100dvh - 7.5rem) * 1.25)) 22rem;
-  justify-content: center;
-  gap: 0.75rem 1.5rem;
-  padding: 2.6rem 1.5rem 0.75rem;
+.tide-afternoon { --deep: #0b4f93; --shallows: #1c84c0; --sand: #f6dba0 }
+.tide-evening { --deep: #3c2a68; --shallows: #a8567a; --sand: #efcba8 }
+
+main { display: grid; grid-template-columns: minmax(0, 36rem); justify-content: center; gap: 0.6rem; padding: 2.2rem 0.6rem 0.75rem }
+.heading { display: flex; align-items: baseline; justify-content: space-between }
+h2 { margin: 0; font-size: 1.3rem }
+.tide { color: var(--faint-ink); font-style: italic }
+.shore { margin-inline: -0.5rem }
+.panel { display: grid; align-content: start; gap: 0.6rem; padding-top: 0.3rem }
+
+/* The beach moves beside the rest, and is as large as the window's height allows. */
+@media (min-width: 52rem) {
+  main {
+    grid-template: auto auto 1fr / minmax(0, max(28rem, (100dvh - 7.25rem) * 1.25)) 22rem;
+    gap: 0.6rem 1.5rem;
+    padding: 2.6rem 1.5rem 0.75rem;
+  }
+
+  .shore { grid-area: 1 / 1 / -1; margin: 0 }
 }

@@ -1,10 +1,29 @@
 import ./board/board { Board }
-import ./rules/day
+import ./panel/hand { Hand }
+import ./panel/scoreboard { Scoreboard }
+import ./rules/day { Tide, tide_after }
 import ./sea { Sea }
+import ./state/session
+
+live tide: Tide? = if session.open_level is :beach(_) {
+  tide_after(session.current.turns.size)
+} else {
+  none
+}
 
 view Page() {
-  <div class="page">
+  <div class="page light tide-{(@tide else :morning).name}">
     <Sea>""</Sea>
-    <main><div class="shore"><Board village={day.deal(1).village}/></div></main>
+    <main>
+      <div class="heading">
+        <h2>{session.open_level.title()}</h2>
+        if @tide is some(tide) { <span class="tide">"{tide.name} tide"</span> }
+      </div>
+      <Scoreboard shown={session.current}/>
+      <div class="shore"><Board village={session.current.village}/></div>
+      <div class="panel">
+        <Hand/>
+      </div>
+    </main>
   </div>
 }

@@ -1,7 +1,65 @@
-import test_tabs { css, open_tab }
+import test_tabs { css, open_tab, wait }
+import ./helpers { click_cell, held, on_cell, pieces, score }
 
-test "the village starts with nine crabs in nine shells" with test_tabs {
-  tab = open_tab("/")
+with test_tabs
+
+// Saved games and shared links rely on a beach's number always giving the same deal.
+test "beach 1 has its own village and pieces" {
+  tab = open_tab("/?beach=1")
   expect tab.count(css(".board .crab")) == 9
-  expect tab.texts(css(".scenery .seashell")).sorted().join(" ") == "1 1 2 2 3 3 4 5 6"
+  expect tab.texts(css(".scenery .seashell")).join(" ") == "1 2 3 4 1 2 5 3 6"
+  expect pieces(tab) == "Top shell 5, Top shell 6, Whelk 7, Top shell 4"
+  expect [2, 3, 4].map(n => tab.attribute(css(".coming:nth-child({n})"), "aria-label") else "")
+    == ["Lane", "Winkle 3", "Lane"]
+  expect score(tab) == "0 0 24"
+}
+
+test "a shell rehouses the street, and Undo puts everything back" {
+  tab = open_tab("/?beach=1")
+  expect tab.is_disabled("Undo")
+  tab.click("Piece 3: Whelk 7")
+  click_cell(tab, 26)
+  expect score(tab) == "4 64 23"
+  expect on_cell(tab, 26) == "Pip, size 7, squeeze 1"
+  expect on_cell(tab, 30) == "Fig, size 1, squeeze 1"
+  expect pieces(tab) == "Top shell 5, Top shell 6, Lane, Top shell 4"
+
+  tab.click("Piece 1: Top shell 5")
+  tab.click("Undo")
+  expect score(tab) == "0 0 24" and held(tab) == "Whelk 7"
+  expect on_cell(tab, 26) == "Open sand" and on_cell(tab, 25) == "Pip, size 4, squeeze 5"
+}
+
+test "a click on a crab or a rock costs nothing" {
+  tab = open_tab("/?beach=1")
+  click_cell(tab, 25)
+  click_cell(tab, 36)
+  expect score(tab) == "0 0 24"
+}
+
+test "a game survives a reload, and two tabs take turns at it" {
+  tab = open_tab("/?beach=1")
+  other = open_tab("/?beach=1")
+  elsewhere = open_tab("/?puzzle=2")
+  click_cell(tab, 26)
+  click_cell(elsewhere, 0)
+  click_cell(other, 44)
+  tab.reload()
+  elsewhere.reload()
+  expect (score(tab), score(other), score(elsewhere)) == ("4 64 22", "4 64 22", "0 0 1")
+}
+
+test "a damaged save, or an address that names no level, gives a fresh beach" {
+  tab = open_tab(each("/", "/?puzzle=9", "/?beach=-1", "/?beach=crab"))
+  tab.store(:local, "logbook", "[not a logbook")
+  tab.reload()
+  expect score(tab) == "0 0 24"
+}
+
+test "the game goes on when it can't be saved" {
+  tab = open_tab("/?beach=1")
+  tab.set_storage_full(true)
+  click_cell(tab, 26)
+  click_cell(tab, 44)
+  expect score(tab) == "4 64 22"
 }

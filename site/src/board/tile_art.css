@@ -1,3 +1,4 @@
+svg { display: block; width: 100%; height: auto }
 g { stroke-linejoin: round; stroke-linecap: round }
 .shadow { fill: rgb(110 76 24 / 0.18) }
 .gleam { fill: none; stroke: white; stroke-width: 3; opacity: 0.7 }

@@ -25,6 +25,10 @@ pub fn species(size: ShellSize) -> Species { Species.all[(size - 1) / 3] }
 // The sizes run through the rainbow, so that a good street looks like one.
 pub fn hue(size: ShellSize) -> Int { 22 + size * 27 }
 
+pub view TileIcon(tile: Tile) {
+  <svg viewBox="-48 -52 100 92" aria-hidden="true"><TileArt tile={tile}/></svg>
+}
+
 pub view TileArt(tile: Tile) {
   match tile {
     :sand => {}

@@ -28,6 +28,10 @@ pub fn Village.new() -> Village { Village { beach: bare_beach(), crabs: [] } }
 
 pub fn Village.is_open(self, cell: Cell) -> Bool { @beach[cell] == :sand }
 
+pub fn Village.resident(self, cell: Cell) -> chain.CrabId? {
+  @crabs.find_where(crab => crab.home == cell)
+}
+
 // Lays out part of a village before play begins. A shell comes with a crab in it.
 pub fn Village.lay(edit self, cell: Cell, tile: Tile, squeeze: Squeeze = 1) {
   if not @is_open(cell) { fail Occupied { cell } }

@@ -1,0 +1,10 @@
+.cell {
+  fill: rgb(255 250 232 / 0.42);
+  stroke: rgb(176 136 70 / 0.2);
+  stroke-width: 1.5;
+  stroke-linejoin: round;
+  pointer-events: all;
+}
+
+.cell:nth-child(5n), .cell:nth-child(11n + 2) { fill: rgb(255 250 232 / 0.25) }
+.open { cursor: pointer }

@@ -1,0 +1,16 @@
+import test_tabs { BrowserTab, css }
+
+pub fn click_cell(tab: BrowserTab, cell: Int) { tab.click(css("#cell-{cell}")) }
+
+// The longest chain, the joy and the turns left.
+pub fn score(tab: BrowserTab) -> Text { tab.texts(css(".scoreboard dd")).join(" ") }
+
+pub fn pieces(tab: BrowserTab) -> Text { tab.texts(css(".piece span")).join(", ") }
+
+pub fn held(tab: BrowserTab) -> Text { tab.texts(css(".piece[aria-pressed=true] span")).join(", ") }
+
+// What a screen reader is told is on a cell.
+pub fn on_cell(tab: BrowserTab, cell: Int) -> Text {
+  label = tab.attribute(css("#cell-{cell}"), "aria-label") else panic("no label")
+  label.cut_text(": ").1 else panic("no contents")
+}

@@ -1,0 +1,26 @@
+.hand { display: grid; gap: 0.4rem; --gap: 0.3rem }
+.pieces { display: grid; grid-template-columns: repeat(4, minmax(0, 1fr)); gap: 0.45rem }
+
+.piece {
+  display: block;
+  padding: 0.3rem 0.1rem;
+  border: 2px solid var(--driftwood);
+  border-radius: var(--radius);
+  background: var(--paper);
+  box-shadow: 0 3px 0 var(--driftwood);
+  font-size: 0.78rem;
+  font-weight: 700;
+  text-align: center;
+  white-space: nowrap;
+  transition: translate 120ms;
+}
+
+.piece[aria-pressed="true"] {
+  border-color: var(--teal);
+  background: #e6f7f4;
+  box-shadow: 0 6px 0 var(--teal);
+  translate: 0 -4px;
+}
+
+.coming { width: 2.75rem }
+.muted { color: var(--faint-ink) }

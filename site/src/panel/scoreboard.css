@@ -1,0 +1,10 @@
+dl { display: grid; grid-template-columns: repeat(3, 1fr); gap: 0; margin: 0; text-align: center }
+dl div { display: block }
+dt { color: var(--faint-ink); font-size: 0.8rem }
+dd { margin: 0; font-size: 1.8rem; font-weight: 800; line-height: 1.15 }
+.longest { color: var(--coral) }
+
+.goals { display: flex; justify-content: space-around; margin: 0.4rem 0 0; padding: 0.5rem 0 0; border-top: 1px dashed var(--driftwood) }
+li { display: flex; align-items: center; gap: 0.25rem; margin: 0; color: var(--faint-ink); font-size: 0.8rem }
+.met { color: var(--ink); font-weight: 700 }
+.met :global(svg) { fill: var(--gold); color: #a36a00 }

@@ -1,0 +1,46 @@
+// Which level is open, and how its game stands. The address chooses the level, and the game is
+// worked out from what's saved, so two tabs on one level always agree.
+import locale
+import router
+import storage
+import ../rules/game { Game, Play, Turn }
+import ../rules/level { Level, PuzzleNumber }
+import ../rules/logbook { Logbook }
+
+live saved = storage.slot("logbook", Logbook {})
+
+// This is read once, so that midnight doesn't take away a game that's being played.
+var first_beach = todays_beach()
+
+pub live open_level = level_in_address() else @first_beach
+
+live plays = @saved.value.visit(@open_level).plays
+
+pub live current = @open_level.replay(@plays)
+
+pub fn todays_beach() -> Level {
+  today = locale.local_date(Clock.now()) else panic("the clock is outside the calendar")
+  :beach(u32(today.year * 10_000 + today.month * 100 + today.day))
+}
+
+fn level_in_address() -> Level? {
+  if router.query("puzzle") is some(text) { return :puzzle(try PuzzleNumber.of(try text.to_int())) }
+  :beach(try u32.of(try router.query("beach")?.to_int()))
+}
+
+pub fn make(play: Play) -> Turn? {
+  var next = copy @current
+  turn = try next.play(play)
+  save(next)
+  turn
+}
+
+pub fn undo() {
+  var kept = @current.plays()
+  if kept.pop() is not none { save(@open_level.replay(kept)) }
+}
+
+fn save(next: Game) {
+  played = @open_level
+  @saved.change(it => it.record(played, next))
+}
