@@ -1,5 +1,6 @@
 import ./board/board { Board }
 import ./panel/hand { Hand }
+import ./panel/notes { Notes }
 import ./panel/scoreboard { Scoreboard }
 import ./rules/day { Tide, tide_after }
 import ./sea { Sea }
@@ -23,6 +24,7 @@ view Page() {
       <div class="shore"><Board village={session.current.village}/></div>
       <div class="panel">
         <Hand/>
+        <Notes/>
       </div>
     </main>
   </div>

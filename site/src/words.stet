@@ -1,8 +1,9 @@
 // What the page calls things.
 import ./board/tile_art { species }
-import ./rules/beach { Tile }
+import ./rules/beach { Tile, food }
 import ./rules/chain { CrabId }
-import ./rules/grid { Cell, column, row }
+import ./rules/game { Turn }
+import ./rules/grid { Cell, column, distance, row }
 import ./rules/village { Village }
 
 const names: List<Text> = [
@@ -29,4 +30,25 @@ pub fn cell_label(village: Village, cell: Cell) -> Text {
   id = village.resident(cell) else return "{place}: {tile_name(village.beach[cell])}"
   crab = village.crabs[id]
   "{place}: {crab_name(id)}, size {crab.size}, squeeze {crab.squeeze}"
+}
+
+pub fn tile_help(tile: Tile) -> Text {
+  match tile {
+    :sand => "A crab can cross one cell of bare sand on its way to a shell."
+    :rock => "Crabs have to walk around it."
+    :lane => "Crabs can cross any length of lane, so it brings far neighbors within reach."
+    :pool => "Crabs within two cells grow 1 more each turn. Nobody can walk through it."
+    :weed => "Crabs next to it grow 2 more each turn. Nobody can walk through it."
+    :shell(size) => "Crabs smaller than {size} line up for it, and the most cramped one moves in."
+  }
+}
+
+pub fn outcome(turn: Turn) -> Text {
+  if turn.tile == :lane { return "a new lane" }
+  if turn.tile is :shell(_) {
+    return if turn.moves.is_empty() { "no chain" } else { "a chain of {turn.moves.size}" }
+  }
+
+  fed = turn.before.crabs.count(crab => food(turn.tile, distance(turn.play.cell, crab.home)) > 0)
+  "food for {fed.with_noun("crab", "crabs")}"
 }

@@ -8,3 +8,7 @@
 
 .cell:nth-child(5n), .cell:nth-child(11n + 2) { fill: rgb(255 250 232 / 0.25) }
 .open { cursor: pointer }
+.cell.in-range { fill: #d9eddc; stroke: #a5d0c0 }
+.cell.aimed { fill: #fffdf5; stroke: var(--teal); stroke-width: 3 }
+.cell:focus { outline: none }
+.cell:focus-visible { stroke: var(--ink); stroke-width: 4 }

@@ -1,11 +1,28 @@
 // The cells of the beach, which are the only part of the drawing that takes input.
-import ../rules/grid { Cell }
+import ../rules/beach { food }
+import ../rules/grid { Cell, distance }
+import ../rules/walking { walking_distance, walks_from }
 import ../state/controls
 import ../state/session
 import ../words { cell_label }
 import ./geometry { center }
 
 const hexagon = "M0-55L47.5-27.5V27.5L0 55L-47.5 27.5V-27.5Z"
+
+live shown_beach = controls.forecast?.after.beach else session.current.village.beach
+
+// The cells within walking distance of the shell that's pointed at, or fed by the pool or weed.
+live in_range: List<Cell> = match controls.aim {
+  some(aim) if @shown_beach[aim] is :shell(_) => {
+    walks = walks_from(@shown_beach, aim)
+    grid.cells.filter(
+      cell => walks[cell].steps <= walking_distance
+        and @shown_beach[cell] is :sand | :lane | :shell(_)
+    )
+  }
+  some(aim) => grid.cells.filter(cell => food(@shown_beach[aim], distance(aim, cell)) > 0)
+  none => []
+}
 
 pub view Cells() {
   <g>
@@ -14,16 +31,29 @@ pub view Cells() {
 }
 
 view CellButton(cell: Cell) {
+  // A finger can't hover, so its first tap on a cell only shows what would happen.
+  var is_first_tap = false
+
+  fn click() {
+    if @is_first_tap { controls.aim_at(cell) } else { controls.set_down(cell) }
+    @is_first_tap = false
+  }
+
   <path
     id="cell-{cell}"
     class="cell"
     class.open={session.current.village.is_open(cell) and not session.current.is_over()}
+    class.in-range={@in_range.has(cell)}
+    class.aimed={controls.aim == cell}
     d={hexagon}
     transform={center(cell).translate()}
     role="button"
     tabindex="0"
     aria-label={cell_label(session.current.village, cell)}
-    on.click={controls.set_down(cell)}
+    on.pointerenter={if not event.touch { controls.aim_at(cell) }}
+    on.pointerleave={if not event.touch { controls.aim_at(none) }}
+    on.pointerdown={@is_first_tap = event.touch and controls.aim != cell}
+    on.click={click()}
     on.keydown.enter={controls.set_down(cell)}
   />
 }

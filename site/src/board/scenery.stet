@@ -15,7 +15,7 @@ pub view Scenery(beach: Beach) {
 }
 
 // The lanes are one path, so that they join each other and the shells beside them without seams.
-fn lane_network(beach: Beach) -> Text {
+pub fn lane_network(beach: Beach) -> Text {
   var path = ""
   for cell in cells.filter(cell => beach[cell] == :lane) {
     path.add("M{center(cell).pair()}m-10 0h20")

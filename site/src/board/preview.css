@@ -1,0 +1,11 @@
+.ghost-piece { opacity: 0.75 }
+
+.arrow { translate: 5px -9px; fill: none; stroke-linecap: round; stroke-linejoin: round }
+.halo { stroke: white; stroke-width: 11 }
+.shaft { stroke: var(--teal); stroke-width: 6 }
+.head { fill: var(--teal); stroke: white; stroke-width: 5; paint-order: stroke }
+
+rect { stroke: white; stroke-width: 2 }
+text { fill: white; font-size: 18px; font-weight: 800; text-anchor: middle }
+.length { fill: var(--teal) }
+.meal { fill: #2b7a3f }

@@ -1,0 +1,63 @@
+// What would happen if the piece in hand were set down where the player is pointing.
+import ../rules/beach { food }
+import ../rules/game { Turn }
+import ../rules/grid { distance }
+import ./geometry { Point, center, route }
+import ./scenery { lane_network }
+import ./tile_art { Lane, TileArt }
+
+// This is drawn under the scenery, and the marks are drawn over the crabs.
+pub view Ghost(turn: Turn) {
+  <g class="ghost-piece">
+    if turn.tile == :lane {
+      <Lane path={lane_network(turn.after.beach)}/>
+    } else {
+      <g transform={center(turn.play.cell).translate()}><TileArt tile={turn.tile}/></g>
+    }
+  </g>
+}
+
+pub view Marks(turn: Turn) {
+  for move in turn.moves key move.crab {
+    <Arrow points={route(turn.after.beach, turn.before.crabs[move.crab].home, move.into.cell)}/>
+  }
+  if turn.tile is :shell(_) {
+    <Tag at={center(turn.play.cell)} drop={34.0} words={"Chain {turn.moves.size}"} class="length"/>
+  }
+  for crab in turn.before.crabs key crab.home {
+    extra = food(turn.tile, distance(turn.play.cell, crab.home))
+    if extra > 0 {
+      <Tag at={center(crab.home)} drop={-42.0} words={"+{extra}"} class="meal"/>
+    }
+  }
+}
+
+// An arrow stops this far short of each shell's center, to leave its number clear.
+const arrow_gap = 32.0
+
+view Arrow(points: List<Point>) {
+  live tail = points[0].toward(points[1], arrow_gap)
+  live bend = points[points.size - 2]
+  live tip = points[points.size - 1].toward(@bend, arrow_gap)
+  live shaft = "M" + ([@tail] + points[1..points.size - 1] + [@tip]).map(it => it.pair()).join("L")
+  live degrees = (@tip.y - @bend.y).atan2(@tip.x - @bend.x).to_degrees()
+
+  <g class="arrow">
+    <path class="halo" d={@shaft}/>
+    <path
+      class="head"
+      d="M6 0L-12-11V11Z"
+      transform="{@tip.translate()} rotate({@degrees.to_fixed(0)})"
+    />
+    <path class="shaft" d={@shaft}/>
+  </g>
+}
+
+view Tag(at: Point, drop: F64, words: Str, ...g) {
+  live width = F64(words.size) * 9.5 + 20.0
+
+  <g transform="{at.translate()} translate(0 {drop})" ...>
+    <rect x={-@width / 2.0} y="-13" width={@width} height="26" rx="13"/>
+    <text y="6">{words}</text>
+  </g>
+}

@@ -1,0 +1,61 @@
+import test_tabs { BrowserTab, css, open_blank_tab, open_tab }
+import ../helpers { click_cell, score }
+
+with test_tabs
+
+fn green_cells(tab: BrowserTab) -> List<Int> {
+  List.filled_by(52, cell => cell).filter(cell => tab.count(css("#cell-{cell}.in-range")) == 1)
+}
+
+test "pointing shows the chain, and playing gives just that" {
+  tab = open_tab("/?beach=1")
+  tab.hover(css("#cell-26"))
+  moves: List<Text> = [
+    "Pip 4 → 5 2 in line, squeeze 5",
+    "Mabel 3 → 4 2 in line, squeeze 4",
+    "Otto 2 → 3 3 in line, squeeze 4",
+    "Nori 1 → 2 squeeze 3",
+  ]
+  expect tab.texts(css(".notes li")) == moves
+  expect tab.is_visible("Here: a chain of 4") and tab.is_visible("4 moves × 16 squeeze = 64 joy")
+  expect tab.texts(css(".length")) == ["Chain 4"] and tab.count(css(".arrow")) == 4
+  expect score(tab) == "0 0 24"
+
+  click_cell(tab, 26)
+  expect tab.is_visible("Last turn: a chain of 4") and tab.texts(css(".notes li")) == moves
+  expect tab.count(css(".arrow")) == 0
+}
+
+test "an arrow goes from the crab to the shell, by the way that it walks" {
+  tab = open_tab("/?beach=1")
+  tab.hover(css("#cell-1"))
+  expect tab.attribute(css(".shaft"), "d") == "M378.0 67.0L310.0 67.0L242.0 67.0"
+  expect tab.attribute(css(".arrow .head"), "transform") == "translate(242.0 67.0) rotate(180)"
+  tab.hover(css("#cell-14"))
+  expect tab.is_visible("Here: no chain") and tab.count(css(".arrow")) == 0
+}
+
+test "weed shows whom it would feed" {
+  tab = open_tab("/?puzzle=5")
+  tab.hover(css("#cell-33"))
+  expect tab.texts(css(".meal")) == ["+2", "+2"] and tab.is_visible("Here: food for 2 crabs")
+  expect green_cells(tab) == [25, 26, 32, 34, 40, 41]
+}
+
+test "pointing at a crab shows its growth, and how far it can walk" {
+  tab = open_tab("/?beach=1")
+  tab.hover(css("#cell-3"))
+  expect tab.is_visible("Basil, size 1") and tab.is_visible("Squeeze 1 of 6, and grows 3 a turn.")
+  expect green_cells(tab) == [1, 2, 3, 9, 10, 11, 12, 17, 18, 19]
+}
+
+test "a finger looks with one tap, and plays with a second on the same cell" {
+  tab = open_blank_tab()
+  tab.add_touch_screen()
+  tab.visit("/?beach=1")
+  tab.tap(css("#cell-12"))
+  tab.tap(css("#cell-26"))
+  expect score(tab) == "0 0 24" and tab.is_visible("Here: a chain of 4")
+  tab.tap(css("#cell-26"))
+  expect score(tab) == "4 64 23"
+}

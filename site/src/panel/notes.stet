@@ -1,0 +1,71 @@
+// Says in words what the player is pointing at, or else what they hold and what just happened.
+import ../rules/beach { Tile, growth }
+import ../rules/chain { CrabId, tightest_squeeze }
+import ../rules/game { Turn }
+import ../rules/village { Village }
+import ../state/controls
+import ../state/session
+import ../words { crab_name, outcome, tile_help, tile_name }
+
+pub view Notes() {
+  live game = session.current
+
+  <section class="notes paper" aria-label="Notes">
+    if controls.forecast is some(turn) {
+      <p class="touch-only">"Tap the same cell again to set it down."</p>
+      <Report turn={turn} lead="Here"/>
+      if turn.tile is not :shell(_) { <p>{tile_help(turn.tile)}</p> }
+    } else if controls.aim is some(cell) and @game.village.resident(cell) is some(id) {
+      <AboutCrab village={@game.village} id={id}/>
+    } else if controls.aim is some(cell) {
+      <AboutTile tile={@game.village.beach[cell]}/>
+    } else {
+      if not @game.is_over() and @game.hand.get(controls.card) is some(tile) {
+        <AboutTile tile={tile}/>
+      }
+      if @game.turns.last() is some(turn) {
+        <Report turn={turn} lead="Last turn"/>
+      } else {
+        <p class="invitation">"Try a cell of open sand, to see what would happen there."</p>
+      }
+    }
+  </section>
+}
+
+view AboutTile(tile: Tile) {
+  <h3>{tile_name(tile)}</h3>
+  <p>{tile_help(tile)}</p>
+}
+
+view AboutCrab(village: Village, id: CrabId) {
+  live crab = village.crabs[id]
+
+  <h3>"{crab_name(id)}, size {@crab.size}"</h3>
+  <p>
+    "Squeeze {@crab.squeeze} of {tightest_squeeze}, and grows {growth(village.beach, @crab.home)} a turn."
+  </p>
+  <p>"The green cells are within walking distance."</p>
+}
+
+view Report(turn: Turn, lead: Str) {
+  <h3>"{lead}: {outcome(turn)}"</h3>
+  if not turn.moves.is_empty() {
+    <ol>
+      for move in turn.moves key move.crab {
+        crab = turn.before.crabs[move.crab]
+        <li>
+          <b>"{crab_name(move.crab)} {crab.size} → {move.into.size} "</b>
+          <small>
+            if move.line.size > 1 { "{move.line.size} in line, " }
+            "squeeze {crab.squeeze}"
+          </small>
+        </li>
+      }
+    </ol>
+    <p class="sum">
+      "{turn.moves.size.with_noun("move", "moves")} × {turn.relief()} squeeze = {turn.joy()} joy"
+    </p>
+  } else if turn.tile is :shell(_) {
+    <p>"With no smaller crab in reach, a newcomer from the sea takes the shell."</p>
+  }
+}
