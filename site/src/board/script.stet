@@ -1,0 +1,105 @@
+// Turns a turn into scenes to act out. The rules have already decided everything by now.
+import ../rules/chain { Crab, CrabId, Move }
+import ../rules/game { Turn }
+import ../rules/grid { Cell, row }
+import ../words { crab_name }
+import ./geometry { Point, board_width, center, route }
+
+pub const line_spacing = 66.0
+
+// A crab that's out of its shell.
+pub data Walker { key id: CrabId, path: List<Point> }
+
+// A crab settling in, as the move with this number in its chain.
+pub data Link { key number: Size, cell: Cell }
+
+pub data Scene {
+  caption: Text,
+  crabs: List<Crab>,
+  // The moves that were made before this scene.
+  links: List<Link>,
+  walkers: List<Walker> = [],
+  // The places in the line, if there is one.
+  line: List<Point> = [],
+  walk: Duration = 0s,
+  pause: Duration = 0s,
+}
+
+pub fn script(turn: Turn) -> List<Scene> {
+  if turn.tile is not :shell(_) { return [] }
+  var scenes = List<Scene>()
+  var stage = Scene { caption: "", crabs: turn.before.crabs, links: [] }
+  for move in turn.moves {
+    scenes.append(
+      if move.line.size == 1 { [walk_in(stage, turn, move)] } else { line_up(stage, turn, move) }
+    )
+    stage.crabs[move.crab] = Crab { home: move.into.cell, size: move.into.size }
+    stage.links.push(Link { number: stage.links.size + 1, cell: move.into.cell })
+  }
+
+  scenes + [come_ashore(stage, turn)]
+}
+
+fn way_to_shell(turn: Turn, move: Move, id: CrabId) -> List<Point> {
+  route(turn.after.beach, turn.before.crabs[id].home, move.into.cell)
+}
+
+fn walk_in(stage: Scene, turn: Turn, move: Move) -> Scene {
+  path = way_to_shell(turn, move, move.crab)
+  Scene {
+    ..stage,
+    caption: "{crab_name(move.crab)} moves up to size {move.into.size}.",
+    walk: 250ms + 90ms * path.size,
+    walkers: [Walker { id: move.crab, path }],
+  }
+}
+
+// The crabs gather. Then one moves in, and the rest go home by the way that they came.
+fn line_up(stage: Scene, turn: Turn, move: Move) -> List<Scene> {
+  line = places_in_line(move.into.cell, move.line.size)
+  var coming = List<Walker>(), going = List<Walker>()
+  for place, id in move.line {
+    var path = way_to_shell(turn, move, id)
+    path[path.size - 1] = line[place]
+    coming.push(Walker { id, path })
+    going.push(Walker {
+      id,
+      path: if id == move.crab { [line[place], center(move.into.cell)] } else { path.reversed() },
+    })
+  }
+
+  gathering = "{line.size} crabs line up for size {move.into.size}."
+  verdict = "{crab_name(move.crab)} {why_chosen(turn, move)}, and moves in."
+  [
+    Scene { ..stage, caption: gathering, walkers: coming, line, walk: 400ms, pause: 350ms },
+    Scene { ..stage, caption: verdict, walkers: going, walk: 400ms },
+  ]
+}
+
+fn why_chosen(turn: Turn, move: Move) -> Str {
+  crabs = turn.before.crabs
+  as_cramped = move.line.count(id => crabs[id].squeeze == crabs[move.crab].squeeze)
+  if as_cramped > 1 { "wins the tie" } else { "is the most cramped" }
+}
+
+// The line forms below the shell, unless that would put it off the beach.
+fn places_in_line(vacancy: Cell, count: Size) -> List<Point> {
+  spacing = min(line_spacing, (board_width - 2.0 * line_spacing) / F64(count))
+  length = spacing * F64(count - 1)
+  left = (center(vacancy).x - length / 2.0).clamp(line_spacing, board_width - line_spacing - length)
+  y = center(vacancy).y + if row(vacancy) < 6 { 64.0 } else { -104.0 }
+  List.filled_by(count, place => Point { x: left + spacing * F64(place), y })
+}
+
+fn come_ashore(stage: Scene, turn: Turn) -> Scene {
+  id = turn.before.crabs.size
+  newcomer = Crab { ..turn.after.crabs[id], squeeze: 0 }
+  home = center(newcomer.home)
+  Scene {
+    ..stage,
+    caption: "{crab_name(id)} comes ashore for the spare size {newcomer.size}.",
+    crabs: stage.crabs + [newcomer],
+    walkers: [Walker { id, path: [Point { ..home, y: -90.0 }, home] }],
+    walk: 450ms + 70ms * row(newcomer.home),
+  }
+}
