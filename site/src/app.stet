@@ -4,6 +4,7 @@ import ./panel/notes { Notes }
 import ./panel/scoreboard { Scoreboard }
 import ./rules/day { Tide, tide_after }
 import ./sea { Sea }
+import ./state/playback
 import ./state/session
 
 live tide: Tide? = if session.open_level is :beach(_) {
@@ -20,8 +21,8 @@ view Page() {
         <h2>{session.open_level.title()}</h2>
         if @tide is some(tide) { <span class="tide">"{tide.name} tide"</span> }
       </div>
-      <Scoreboard shown={session.current}/>
-      <div class="shore"><Board village={session.current.village}/></div>
+      <Scoreboard shown={playback.shown_game}/>
+      <div class="shore"><Board/></div>
       <div class="panel">
         <Hand/>
         <Notes/>

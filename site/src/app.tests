@@ -1,5 +1,5 @@
 import test_tabs { css, open_tab, wait }
-import ./helpers { click_cell, held, on_cell, pieces, score }
+import ./helpers { play_at, held, on_cell, pieces, score }
 
 with test_tabs
 
@@ -18,7 +18,7 @@ test "a shell rehouses the street, and Undo puts everything back" {
   tab = open_tab("/?beach=1")
   expect tab.is_disabled("Undo")
   tab.click("Piece 3: Whelk 7")
-  click_cell(tab, 26)
+  play_at(tab, 26)
   expect score(tab) == "4 64 23"
   expect on_cell(tab, 26) == "Pip, size 7, squeeze 1"
   expect on_cell(tab, 30) == "Fig, size 1, squeeze 1"
@@ -32,8 +32,8 @@ test "a shell rehouses the street, and Undo puts everything back" {
 
 test "a click on a crab or a rock costs nothing" {
   tab = open_tab("/?beach=1")
-  click_cell(tab, 25)
-  click_cell(tab, 36)
+  play_at(tab, 25)
+  play_at(tab, 36)
   expect score(tab) == "0 0 24"
 }
 
@@ -41,9 +41,9 @@ test "a game survives a reload, and two tabs take turns at it" {
   tab = open_tab("/?beach=1")
   other = open_tab("/?beach=1")
   elsewhere = open_tab("/?puzzle=2")
-  click_cell(tab, 26)
-  click_cell(elsewhere, 0)
-  click_cell(other, 44)
+  play_at(tab, 26)
+  play_at(elsewhere, 0)
+  play_at(other, 44)
   tab.reload()
   elsewhere.reload()
   expect (score(tab), score(other), score(elsewhere)) == ("4 64 22", "4 64 22", "0 0 1")
@@ -59,7 +59,7 @@ test "a damaged save, or an address that names no level, gives a fresh beach" {
 test "the game goes on when it can't be saved" {
   tab = open_tab("/?beach=1")
   tab.set_storage_full(true)
-  click_cell(tab, 26)
-  click_cell(tab, 44)
+  play_at(tab, 26)
+  play_at(tab, 44)
   expect score(tab) == "4 64 22"
 }

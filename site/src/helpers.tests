@@ -2,6 +2,12 @@ import test_tabs { BrowserTab, css }
 
 pub fn click_cell(tab: BrowserTab, cell: Int) { tab.click(css("#cell-{cell}")) }
 
+// Plays the piece in hand, without waiting for the crabs.
+pub fn play_at(tab: BrowserTab, cell: Int) {
+  click_cell(tab, cell)
+  if tab.is_visible("Skip") { tab.click("Skip") }
+}
+
 // The longest chain, the joy and the turns left.
 pub fn score(tab: BrowserTab) -> Text { tab.texts(css(".scoreboard dd")).join(" ") }
 

@@ -1,18 +1,32 @@
 // The beach, drawn in layers.
-import ../rules/village { Village }
 import ../state/controls
+import ../state/playback
+import ../state/session
 import ./cells { Cells }
-import ./crab_art { CrabArt }
-import ./geometry { board_height, board_width, center }
+import ./crowd { Crowd }
+import ./geometry { board_height, board_width }
 import ./preview { Ghost, Marks }
 import ./scenery { Scenery }
+import ./script { Scene }
 
-pub view Board(village: Village) {
+pub view Board() {
+  live village = session.current.village
+
   <svg class="board" viewBox="0 0 {board_width} {board_height}" role="group" aria-label="The beach">
     <Cells/>
-    if controls.forecast is some(turn) { <Ghost turn={turn}/> }
-    <Scenery beach={village.beach}/>
-    for id, crab in village.crabs key id { <CrabArt crab={crab} at={center(crab.home)}/> }
-    if controls.forecast is some(turn) { <Marks turn={turn}/> }
+    <g aria-hidden="true">
+      if controls.forecast is some(turn) { <Ghost turn={turn}/> }
+      <Scenery beach={@village.beach}/>
+      <Crowd scene={playback.scene else Scene { crabs: @village.crabs }}/>
+      if controls.forecast is some(turn) { <Marks turn={turn}/> }
+      if playback.cheered is some(turn) {
+        <g transform="translate({board_width / 2.0} 110)">
+          <g class="cheer">
+            <text font-size="{44 + 4 * turn.moves.size}">"A chain of {turn.moves.size}!"</text>
+            <text font-size="34" y="48">"+{turn.joy()} joy"</text>
+          </g>
+        </g>
+      }
+    </g>
   </svg>
 }

@@ -3,6 +3,7 @@ import ../rules/beach { food }
 import ../rules/grid { Cell, distance }
 import ../rules/walking { walking_distance, walks_from }
 import ../state/controls
+import ../state/playback
 import ../state/session
 import ../words { cell_label }
 import ./geometry { center }
@@ -34,7 +35,9 @@ view CellButton(cell: Cell) {
   // A finger can't hover, so its first tap on a cell only shows what would happen.
   var is_first_tap = false
 
-  fn click() {
+  fn click(event: PointerEvent) {
+    // The second half of a double click shouldn't skip the chain that the first half started.
+    if event.click_count > 1 and playback.is_playing { return }
     if @is_first_tap { controls.aim_at(cell) } else { controls.set_down(cell) }
     @is_first_tap = false
   }
@@ -53,7 +56,7 @@ view CellButton(cell: Cell) {
     on.pointerenter={if not event.touch { controls.aim_at(cell) }}
     on.pointerleave={if not event.touch { controls.aim_at(none) }}
     on.pointerdown={@is_first_tap = event.touch and controls.aim != cell}
-    on.click={click()}
+    on.click={click(event)}
     on.keydown.enter={controls.set_down(cell)}
   />
 }

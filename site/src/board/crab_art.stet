@@ -1,9 +1,19 @@
 // A picture of a crab, which bulges and frets as its shell gets tight.
 import ../rules/chain { Crab, Squeeze, tightest_squeeze }
 import ./geometry { Point }
+import ./tile_art { hue }
 
-pub view CrabArt(crab: Crab, at: Point) {
-  <g class="crab" transform={at.translate()}>
+pub view CrabArt(crab: Crab, at: Point, is_out: Bool = false) {
+  <g class="crab" class.out={is_out} transform={at.translate()}>
+    // With no shell to show its size, a crab shows it on its soft tail.
+    if is_out {
+      <path
+        class="tail"
+        d="M-8 14C-2-8 28-6 27 12Q33 12 33 5C39 26 4 35-8 24Z"
+        fill="hsl({hue(crab.size)} 72% 85%)"
+      />
+      <text x="14" y="17">"{crab.size}"</text>
+    }
     <g transform="translate(-15 18) scale({0.84 + F64(crab.squeeze) * 0.05})">
       <Body squeeze={crab.squeeze} phase={crab.home * 370}/>
     </g>

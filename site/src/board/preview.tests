@@ -1,5 +1,5 @@
 import test_tabs { BrowserTab, css, open_blank_tab, open_tab }
-import ../helpers { click_cell, score }
+import ../helpers { play_at, score }
 
 with test_tabs
 
@@ -21,7 +21,7 @@ test "pointing shows the chain, and playing gives just that" {
   expect tab.texts(css(".length")) == ["Chain 4"] and tab.count(css(".arrow")) == 4
   expect score(tab) == "0 0 24"
 
-  click_cell(tab, 26)
+  play_at(tab, 26)
   expect tab.is_visible("Last turn: a chain of 4") and tab.texts(css(".notes li")) == moves
   expect tab.count(css(".arrow")) == 0
 }
@@ -57,5 +57,6 @@ test "a finger looks with one tap, and plays with a second on the same cell" {
   tab.tap(css("#cell-26"))
   expect score(tab) == "0 0 24" and tab.is_visible("Here: a chain of 4")
   tab.tap(css("#cell-26"))
+  tab.tap("Skip")
   expect score(tab) == "4 64 23"
 }

@@ -5,7 +5,7 @@ import ../rules/grid { Cell, row }
 import ../words { crab_name }
 import ./geometry { Point, board_width, center, route }
 
-pub const line_spacing = 66.0
+const line_spacing = 66.0
 
 // A crab that's out of its shell.
 pub data Walker { key id: CrabId, path: List<Point> }
@@ -14,10 +14,10 @@ pub data Walker { key id: CrabId, path: List<Point> }
 pub data Link { key number: Size, cell: Cell }
 
 pub data Scene {
-  caption: Text,
+  caption: Text = "",
   crabs: List<Crab>,
   // The moves that were made before this scene.
-  links: List<Link>,
+  links: List<Link> = [],
   walkers: List<Walker> = [],
   // The places in the line, if there is one.
   line: List<Point> = [],
@@ -28,7 +28,7 @@ pub data Scene {
 pub fn script(turn: Turn) -> List<Scene> {
   if turn.tile is not :shell(_) { return [] }
   var scenes = List<Scene>()
-  var stage = Scene { caption: "", crabs: turn.before.crabs, links: [] }
+  var stage = Scene { crabs: turn.before.crabs }
   for move in turn.moves {
     scenes.append(
       if move.line.size == 1 { [walk_in(stage, turn, move)] } else { line_up(stage, turn, move) }

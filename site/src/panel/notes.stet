@@ -4,6 +4,7 @@ import ../rules/chain { CrabId, tightest_squeeze }
 import ../rules/game { Turn }
 import ../rules/village { Village }
 import ../state/controls
+import ../state/playback
 import ../state/session
 import ../words { crab_name, outcome, tile_help, tile_name }
 
@@ -11,7 +12,13 @@ pub view Notes() {
   live game = session.current
 
   <section class="notes paper" aria-label="Notes">
-    if controls.forecast is some(turn) {
+    if playback.scene is some(scene) {
+      <div class="row">
+        <h3>"Moved so far: {scene.links.size}"</h3>
+        <button class="small end" on.click={playback.cut_short()}>"Skip"</button>
+      </div>
+      <p>{scene.caption}</p>
+    } else if controls.forecast is some(turn) {
       <p class="touch-only">"Tap the same cell again to set it down."</p>
       <Report turn={turn} lead="Here"/>
       if turn.tile is not :shell(_) { <p>{tile_help(turn.tile)}</p> }

@@ -1,6 +1,7 @@
 // What the player is holding and pointing at, and what they can do with it.
 import ../rules/game { Play, Turn }
 import ../rules/grid { Cell }
+import ./playback
 import ./session
 
 var chosen_card: Size = 0
@@ -10,7 +11,7 @@ pub live card: Size = if @chosen_card < session.current.hand.size { @chosen_card
 
 pub var aim: Cell? = none
 
-pub live forecast: Turn? = if @aim is some(cell) {
+pub live forecast: Turn? = if @aim is some(cell) and not playback.is_playing {
   session.current.forecast(Play { card: @card, cell })
 } else {
   none
@@ -22,9 +23,14 @@ pub fn hold(position: Size) {
 
 pub fn aim_at(cell: Cell?) { @aim = cell }
 
+// While the crabs are still moving, this only hurries them, since the player can't see the beach
+// as it will be.
 pub fn set_down(cell: Cell) {
-  if session.make(Play { card: @card, cell }) is none { return }
+  if playback.is_playing { return playback.cut_short() }
+  before = copy session.current
+  turn = session.make(Play { card: @card, cell }) else return
   @aim = none
+  playback.perform(turn, before)
 }
 
 pub fn undo() {

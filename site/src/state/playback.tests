@@ -1,0 +1,65 @@
+import test_tabs { BrowserTab, css, open_tab, wait }
+import ../helpers { click_cell, on_cell, score }
+
+with test_tabs
+
+fn start_chain() -> BrowserTab {
+  tab = open_tab("/?beach=1")
+  click_cell(tab, 26)
+  wait(600ms)
+  tab
+}
+
+test "the crabs line up by size, move one at a time, and are then counted" {
+  tab = start_chain()
+  expect tab.is_visible("2 crabs line up for size 5.") and score(tab) == "0 0 24"
+  expect tab.texts(css(".crab.out")) == ["4", "2"]
+  expect tab.attribute(css(".crab.out", text: "4"), "transform") == "translate(427.0 392.0)"
+  wait(400ms)
+  expect tab.is_visible("Pip is the most cramped, and moves in.")
+  wait(3400ms)
+  expect tab.is_visible("Fig comes ashore for the spare size 1.")
+  expect tab.texts(css(".move-number")) == ["1", "2", "3", "4"]
+  wait(1s)
+  expect tab.texts(css(".cheer text")) == ["A chain of 4!", "+64 joy"] and score(tab) == "4 64 23"
+  expect tab.count(css(".crab")) == 10 and tab.count(css(".crab.out")) == 0
+  wait(2s)
+  expect tab.count(css(".cheer")) == 0
+}
+
+test "Skip, or a click on the beach, ends the show without playing a piece" {
+  tab = start_chain()
+  if each(true, false) { tab.click("Skip") } else { click_cell(tab, 44) }
+  expect score(tab) == "4 64 23" and on_cell(tab, 44) == "Open sand"
+  expect tab.count(css(".crab.out")) == 0
+}
+
+test "a double click plays once, and doesn't skip the show" {
+  tab = open_tab("/?beach=1")
+  tab.double_click(css("#cell-26"))
+  expect tab.is_visible("Skip")
+  wait(10s)
+  expect score(tab) == "4 64 23"
+}
+
+test "an undo in the middle of a chain, here or in another tab, sends everyone home" {
+  other = open_tab("/?beach=1")
+  tab = start_chain()
+  each(tab, other).click("Undo")
+  expect tab.count(css(".crab")) == 9 and tab.count(css(".crab.out")) == 0
+  wait(5s)
+  expect score(tab) == "0 0 24" and tab.count(css(".cheer")) == 0
+}
+
+test "a reload in the middle of a chain keeps all of it" {
+  tab = start_chain()
+  tab.reload()
+  expect score(tab) == "4 64 23"
+}
+
+test "someone who asks for less motion gets the result at once" {
+  tab = open_tab("/?beach=1")
+  tab.set_reduced_motion(true)
+  click_cell(tab, 26)
+  expect score(tab) == "4 64 23"
+}
