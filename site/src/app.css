@@ -10,11 +10,21 @@
 .tide-evening { --deep: #3c2a68; --shallows: #a8567a; --sand: #efcba8 }
 
 main { display: grid; grid-template-columns: minmax(0, 36rem); justify-content: center; gap: 0.6rem; padding: 2.2rem 0.6rem 0.75rem }
-.heading { display: flex; align-items: baseline; justify-content: space-between }
+.heading { display: flex; flex-wrap: wrap; align-items: baseline; justify-content: space-between }
 h2 { margin: 0; font-size: 1.3rem }
 .tide { color: var(--faint-ink); font-style: italic }
+.tip { width: 100%; margin: 0.2rem 0 0; font-size: 0.92rem; line-height: 1.35 }
 .shore { margin-inline: -0.5rem }
 .panel { display: grid; align-content: start; gap: 0.6rem; padding-top: 0.3rem }
+
+.toolbar { display: flex; gap: 0.4rem }
+.toolbar button { background: rgb(0 30 50 / 0.3); color: white; outline-color: white }
+.toolbar button:hover { background: rgb(0 30 50 / 0.5) }
+
+/* The buttons keep their words for screen readers. */
+@media (width < 52rem) {
+  .toolbar span { position: absolute; width: 1px; overflow: hidden; clip-path: inset(50%) }
+}
 
 /* The beach moves beside the rest, and is as large as the window's height allows. */
 @media (min-width: 52rem) {

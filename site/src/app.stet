@@ -1,11 +1,18 @@
+import icons { Icon }
 import ./board/board { Board }
+import ./dialogs/levels { Levels }
 import ./panel/hand { Hand }
 import ./panel/notes { Notes }
 import ./panel/scoreboard { Scoreboard }
 import ./rules/day { Tide, tide_after }
+import ./rules/level
 import ./sea { Sea }
 import ./state/playback
 import ./state/session
+
+type Dialog = levels
+
+var open_dialog: Dialog? = none
 
 live tide: Tide? = if session.open_level is :beach(_) {
   tide_after(session.current.turns.size)
@@ -15,11 +22,12 @@ live tide: Tide? = if session.open_level is :beach(_) {
 
 view Page() {
   <div class="page light tide-{(@tide else :morning).name}">
-    <Sea>""</Sea>
+    <Sea><Toolbar/></Sea>
     <main>
       <div class="heading">
         <h2>{session.open_level.title()}</h2>
         if @tide is some(tide) { <span class="tide">"{tide.name} tide"</span> }
+        if session.open_level is :puzzle(number) { <p class="tip">{level.puzzle(number).tip}</p> }
       </div>
       <Scoreboard shown={playback.shown_game}/>
       <div class="shore"><Board/></div>
@@ -28,5 +36,14 @@ view Page() {
         <Notes/>
       </div>
     </main>
+    if @open_dialog == :levels { <Levels on.close={@open_dialog = none}/> }
+  </div>
+}
+
+view Toolbar() {
+  <div class="toolbar">
+    <button on.click={@open_dialog = :levels}>
+      <Icon name={icons.map}/><span>"Beaches and puzzles"</span>
+    </button>
   </div>
 }

@@ -28,6 +28,10 @@ pub fn Level.goals(self) -> List<Size> {
   }
 }
 
+pub fn Level.stars(self, longest_chain: Size) -> Size {
+  @goals().count(goal => longest_chain >= goal)
+}
+
 // A game is saved as its plays, so a damaged save can't make a village that breaks the rules. It
 // just stops at the first play that isn't allowed.
 pub fn Level.replay(self, plays: [Play]) -> Game {

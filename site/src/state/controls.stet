@@ -38,3 +38,10 @@ pub fn undo() {
   @chosen_card = last.card
   session.undo()
 }
+
+task start_each_level_afresh {
+  restart on session.open_level
+
+  @chosen_card = 0
+  @aim = none
+}

@@ -14,7 +14,9 @@ var first_beach = todays_beach()
 
 pub live open_level = level_in_address() else @first_beach
 
-live plays = @saved.value.visit(@open_level).plays
+pub live records = @saved.value
+
+live plays = @records.visit(@open_level).plays
 
 pub live current = @open_level.replay(@plays)
 
@@ -22,6 +24,17 @@ pub fn todays_beach() -> Level {
   today = locale.local_date(Clock.now()) else panic("the clock is outside the calendar")
   :beach(u32(today.year * 10_000 + today.month * 100 + today.day))
 }
+
+pub fn new_beach() -> Level { :beach(u32(Random.below(1_000_000))) }
+
+pub fn address_of(chosen: Level) -> Href {
+  match chosen {
+    :beach(number) => "?beach={number}"
+    :puzzle(number) => "?puzzle={number}"
+  }
+}
+
+pub fn go_to(chosen: Level) { router.push(address_of(chosen)) }
 
 fn level_in_address() -> Level? {
   if router.query("puzzle") is some(text) { return :puzzle(try PuzzleNumber.of(try text.to_int())) }

@@ -1,0 +1,7 @@
+.levels { width: 40rem }
+h2, p { margin: 0 }
+.puzzles { display: grid; grid-template-columns: 1fr 1fr; gap: 0.5rem }
+.puzzle { display: block; padding: 0.45rem 0.75rem; border: 2px solid var(--driftwood); border-radius: var(--radius); background: var(--paper) }
+.puzzle small { display: block; color: var(--faint-ink) }
+.solved { border-color: var(--gold); background: #fff1c9 }
+.puzzle:hover { border-color: var(--teal) }

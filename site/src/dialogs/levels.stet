@@ -1,0 +1,92 @@
+// Where to play next, and how earlier beaches went.
+import fields
+import icons { Icon }
+import extra/data_table
+import widgets/dialog
+import ../rules/day { turns_in_a_day }
+import ../rules/level { Level, puzzle_count }
+import ../rules/logbook { Visit }
+import ../state/session
+
+data PastBeach { number: u32, chain: Int, joy: Int, turns: Int }
+PastBeach is fields.Fields
+
+fn past_beach(visit: Visit) -> PastBeach? {
+  :beach(number) = visit.level else return none
+  PastBeach { number, chain: visit.best_chain, joy: visit.best_joy, turns: visit.plays.size }
+}
+
+pub view Levels(on.close) {
+  fn choose(chosen: Level) {
+    session.go_to(chosen)
+    on.close()
+  }
+
+  <dialog.Dialog class="levels" aria-label="Beaches and puzzles" on.close={on.close()}>
+    <div class="stack">
+      <div class="row">
+        <h2>"A day at the beach"</h2>
+        <button class="ghost icon end" aria-label="Close" on.click={on.close()}>
+          <Icon name={icons.x}/>
+        </button>
+      </div>
+      <p class="muted">
+        "Build a street in {turns_in_a_day} turns. Any game that you leave will wait for you."
+      </p>
+      <div class="row">
+        <button class="primary" on.click={choose(session.todays_beach())}>
+          <Icon name={icons.sun}/>"Today's beach"
+        </button>
+        <button on.click={choose(session.new_beach())}>
+          <Icon name={icons.dices}/>"New beach"
+        </button>
+      </div>
+      <h2>"Puzzles"</h2>
+      <div class="puzzles">
+        for number in 1..=puzzle_count {
+          <PuzzleButton puzzle={Level.puzzle(number)} on.choose={choose(value)}/>
+        }
+      </div>
+      <h2>"Your beaches"</h2>
+      <PastBeaches on.choose={choose(value)}/>
+    </div>
+  </dialog.Dialog>
+}
+
+view PuzzleButton(puzzle: Level, on.choose: Level) {
+  live is_solved = puzzle.stars(session.records.visit(puzzle).best_chain) > 0
+
+  <button class="puzzle plain" class.solved={@is_solved} on.click={on.choose(puzzle)}>
+    <b>{puzzle.title()}</b>
+    <small>
+      if @is_solved { " ★ Solved" } else { " Chain of {puzzle.goals()[0]}" }
+    </small>
+  </button>
+}
+
+view PastBeaches(on.choose: Level) {
+  live columns = [
+    data_table.column("number", "Beach"),
+    data_table.column("chain", "Best chain", numeric: true),
+    data_table.column("joy", "Best joy", numeric: true),
+    data_table.column("turns", "Turns played", numeric: true),
+  ]
+  live beaches = session.records.visits.filter_map(past_beach)
+  live table = data_table.table(@beaches, beach => "{beach.number}", @columns, is_paged: false)
+
+  <data_table.Table
+    table={@table}
+    label="Your beaches"
+    empty="The beaches that you play will be listed here."
+  >
+    view cell(beach, field) {
+      if field == "number" {
+        <button class="link" on.click={on.choose(:beach(beach.number))}>
+          "Beach {beach.number}"
+        </button>
+      } else {
+        "{@table.cell_text(beach, field)}"
+      }
+    }
+  </data_table.Table>
+}

@@ -1,0 +1,42 @@
+import test_tabs { css, open_tab, wait }
+import ../helpers { held, play_at, score }
+
+with test_tabs
+
+test "a puzzle is marked as solved only once its goal is met" {
+  tab = open_tab("/?puzzle=2")
+  play_at(tab, 22)
+  tab.click("Beaches and puzzles")
+  expect tab.is_visible("The beaches that you play will be listed here.")
+  tab.click(css(".puzzle:first-child"))
+  expect tab.address() == "/?puzzle=1" and tab.is_visible(level.puzzle(1).tip)
+  play_at(tab, 16)
+  tab.click("Beaches and puzzles")
+  expect tab.texts(css(".solved b")) == ["1. Moving day"]
+}
+
+test "a beach that's left is listed with its records, and can be taken up again" {
+  tab = open_tab("/?beach=1")
+  play_at(tab, 26)
+  tab.click("Piece 3: Whelk 7")
+  tab.click("Beaches and puzzles")
+  tab.click("New beach")
+  expect score(tab) == "0 0 24" and held(tab) == "Top shell 5"
+  tab.click("Beaches and puzzles")
+  expect tab.texts(css("tbody td")) == ["Beach 1", "4", "64", "1"]
+  tab.click(css("tbody button"))
+  expect score(tab) == "4 64 23"
+  tab.back()
+  expect score(tab) == "0 0 24"
+}
+
+test "midnight leaves the game alone, and brings a new beach for the asking" {
+  tab = open_tab("/")
+  yesterday = tab.texts(css(".heading h2"))
+  wait(24h)
+  expect tab.texts(css(".heading h2")) == yesterday
+  tab.click("Beaches and puzzles")
+  tab.click("Today's beach")
+  expect tab.texts(css(".heading h2")) != yesterday
+  expect tab.texts(css(".heading h2")) == open_tab("/", browser: "friend").texts(css(".heading h2"))
+}
