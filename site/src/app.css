@@ -15,7 +15,7 @@ h2 { margin: 0; font-size: 1.3rem }
 .tide { color: var(--faint-ink); font-style: italic }
 .tip { width: 100%; margin: 0.2rem 0 0; font-size: 0.92rem; line-height: 1.35 }
 .shore { margin-inline: -0.5rem }
-.panel { display: grid; align-content: start; gap: 0.6rem; padding-top: 0.3rem }
+.panel { display: grid; align-content: start; gap: 0.6rem; padding-top: 0.3rem; outline: none }
 
 .toolbar { display: flex; gap: 0.4rem }
 .toolbar button { background: rgb(0 30 50 / 0.3); color: white; outline-color: white }

@@ -1,6 +1,10 @@
 import icons { Icon }
+import widgets/dialog
+import widgets/toasts
+import widgets/tooltips
 import ./board/board { Board }
 import ./dialogs/levels { Levels }
+import ./panel/ending { Ending }
 import ./panel/hand { Hand }
 import ./panel/notes { Notes }
 import ./panel/scoreboard { Scoreboard }
@@ -31,12 +35,19 @@ view Page() {
       </div>
       <Scoreboard shown={playback.shown_game}/>
       <div class="shore"><Board/></div>
-      <div class="panel">
-        <Hand/>
-        <Notes/>
+      <div class="panel" tabindex="-1">
+        if playback.shown_game.is_over() {
+          <Ending/>
+        } else {
+          <Hand/>
+          <Notes/>
+        }
       </div>
     </main>
     if @open_dialog == :levels { <Levels on.close={@open_dialog = none}/> }
+    <dialog.ConfirmDialog/>
+    <toasts.ToastList/>
+    <tooltips.Tooltips/>
   </div>
 }
 

@@ -39,6 +39,15 @@ pub view Hand() {
       <button class="ghost end" disabled={@game.turns.is_empty()} on.click={controls.undo()}>
         <Icon name={icons.undo_2}/>"Undo"
       </button>
+      <button
+        class="ghost icon"
+        aria-label="Start over"
+        data-tip="Start over"
+        disabled={@game.turns.is_empty()}
+        on.click={controls.start_over()}
+      >
+        <Icon name={icons.refresh_cw}/>
+      </button>
     </div>
   </section>
 }

@@ -1,4 +1,5 @@
 // What the player is holding and pointing at, and what they can do with it.
+import widgets/dialog
 import ../rules/game { Play, Turn }
 import ../rules/grid { Cell }
 import ./playback
@@ -39,8 +40,29 @@ pub fn undo() {
   session.undo()
 }
 
+// A puzzle is only a few turns, so there's no need to ask.
+pub action start_over() {
+  skip if running
+
+  if session.open_level is :beach(_) {
+    detail = "You'll be dealt the same pieces, and your best chain and joy are kept."
+    if not await dialog.confirm(
+      "Start this beach over?",
+      detail: detail,
+      accept: "Clear the beach",
+    ) {
+      return
+    }
+  }
+
+  @chosen_card = 0
+  session.start_over()
+}
+
 task start_each_level_afresh {
   restart on session.open_level
+
+  start_over.stop()
 
   @chosen_card = 0
   @aim = none

@@ -53,6 +53,8 @@ pub fn undo() {
   if kept.pop() is not none { save(@open_level.replay(kept)) }
 }
 
+pub fn start_over() { save(@open_level.replay([])) }
+
 fn save(next: Game) {
   played = @open_level
   @saved.change(it => it.record(played, next))

@@ -1,0 +1,78 @@
+import test_tabs { css, open_tab }
+import ../helpers { play_at, score }
+import ../rules/day
+import ../rules/game { Play }
+import ../rules/grid { cells }
+
+with test_tabs
+
+test "a puzzle that's missed can be tried again, and one that's solved leads to the next" {
+  tab = open_tab("/?puzzle=2")
+  play_at(tab, 22)
+  play_at(tab, 26)
+  expect tab.is_visible("Your longest chain was 3, and the goal is 6.")
+  tab.click("Try again")
+  tab.click("Piece 2: Top shell 4")
+  play_at(tab, 26)
+  play_at(tab, 22)
+  expect tab.is_visible("One shell gave 6 crabs a bigger home.") and score(tab) == "6 84 0"
+  expect tab.count(css(".goals .met")) == 1
+  tab.click("Next puzzle")
+  expect tab.is_visible("3. Across town") and tab.count(css(".goals .met")) == 0
+}
+
+test "starting a beach over asks first" {
+  tab = open_tab("/?beach=1")
+  play_at(tab, 26)
+  tab.click("Start over")
+  tab.click("Cancel")
+  expect score(tab) == "4 64 23"
+  tab.click("Start over")
+  tab.click("Clear the beach")
+  expect score(tab) == "0 0 24"
+}
+
+test "going Back while that question is open clears nothing" {
+  tab = open_tab("/?puzzle=1")
+  play_at(tab, 16)
+  tab.click("Beaches and puzzles")
+  tab.click("New beach")
+  for cell in 0..3 { play_at(tab, cell) }
+  tab.click("Start over")
+  tab.back()
+  if tab.is_visible("Clear the beach") { tab.click("Clear the beach") }
+  expect score(tab) == "4 40 0"
+}
+
+test "a whole day ends with its totals, a chart of its chains, and a result to share" {
+  set_time_limit(120s)
+  tab = open_tab("/?beach=1")
+  var game = day.deal(1), lengths = List<Int>(), joy = 0
+  for turns in 0..24 {
+    expect tab.texts(css(".tide"))
+      == [["morning tide", "afternoon tide", "evening tide"][turns / 8]]
+    options = cells.filter_map(cell => game.forecast(Play { card: turns % 4, cell }))
+    best = options.max_by(turn => turn.moves.size) else panic("nowhere to play")
+    lengths.push(best.moves.size)
+    for move in best.moves {
+      joy += best.moves.size * game.village.crabs[move.crab].squeeze
+    }
+
+    _ = game.play(best.play)
+    tab.click(css(".piece:nth-child({turns % 4 + 1})"))
+    play_at(tab, best.play.cell)
+  }
+
+  longest = lengths.max() else 0
+  expect longest == 6  // That is just enough for one star.
+  shells = tab.count(css(".scenery .seashell"))
+  expect score(tab) == "{longest} {joy.with_commas()} 0"
+  expect tab.is_visible("The sun sets on a village of {shells} crabs, after {lengths.sum()} moves.")
+  expect tab.texts(css("figure text")) == lengths.filter(it => it > 0).map(it => "{it}")
+  expect tab.count(css("figure .best[height='82']")) == lengths.count(it => it == longest)
+
+  tab.click("Copy result")
+  copied = tab.copied() else ""
+  expect copied.starts_with("🦀 ★☆☆ A chain of 6, and {joy.with_commas()} joy.")
+  expect copied.ends_with("/?beach=1")
+}
