@@ -4,9 +4,10 @@ import widgets/toasts
 import widgets/tooltips
 import ./board/board { Board }
 import ./dialogs/levels { Levels }
+import ./keys
 import ./panel/ending { Ending }
 import ./panel/hand { Hand }
-import ./panel/notes { Notes }
+import ./panel/notes { Announcer, Notes }
 import ./panel/scoreboard { Scoreboard }
 import ./rules/day { Tide, tide_after }
 import ./rules/level
@@ -25,7 +26,7 @@ live tide: Tide? = if session.open_level is :beach(_) {
 }
 
 view Page() {
-  <div class="page light tide-{(@tide else :morning).name}">
+  <div class="page light tide-{(@tide else :morning).name}" on.keydown={keys.press(event)}>
     <Sea><Toolbar/></Sea>
     <main>
       <div class="heading">
@@ -45,6 +46,7 @@ view Page() {
       </div>
     </main>
     if @open_dialog == :levels { <Levels on.close={@open_dialog = none}/> }
+    <Announcer/>
     <dialog.ConfirmDialog/>
     <toasts.ToastList/>
     <tooltips.Tooltips/>

@@ -1,6 +1,6 @@
 // The cells of the beach, which are the only part of the drawing that takes input.
 import ../rules/beach { food }
-import ../rules/grid { Cell, distance }
+import ../rules/grid { Cell, Direction, distance }
 import ../rules/walking { walking_distance, walks_from }
 import ../state/controls
 import ../state/playback
@@ -42,6 +42,8 @@ view CellButton(cell: Cell) {
     @is_first_tap = false
   }
 
+  fn move_focus(direction: Direction) { Window.focus("cell-{grid.step(cell, direction)}") }
+
   <path
     id="cell-{cell}"
     class="cell"
@@ -51,12 +53,18 @@ view CellButton(cell: Cell) {
     d={hexagon}
     transform={center(cell).translate()}
     role="button"
-    tabindex="0"
+    tabindex={if controls.cursor == cell { 0 } else { -1 }}
     aria-label={cell_label(session.current.village, cell)}
     on.pointerenter={if not event.touch { controls.aim_at(cell) }}
     on.pointerleave={if not event.touch { controls.aim_at(none) }}
     on.pointerdown={@is_first_tap = event.touch and controls.aim != cell}
     on.click={click(event)}
+    on.focus={controls.aim_at(cell)}
     on.keydown.enter={controls.set_down(cell)}
+    on.keydown.space.prevent={controls.set_down(cell)}
+    on.keydown.left.prevent={move_focus(:left)}
+    on.keydown.right.prevent={move_focus(:right)}
+    on.keydown.up.prevent={move_focus(:up)}
+    on.keydown.down.prevent={move_focus(:down)}
   />
 }

@@ -39,6 +39,17 @@ pub view Notes() {
   </section>
 }
 
+// Tells a screen reader what the arrows show.
+pub view Announcer() {
+  <p class="announcer sr-only" role="status">
+    if controls.forecast is some(turn) {
+      "{tile_name(turn.tile)} here: {outcome(turn)}"
+    } else if session.current.turns.last() is some(turn) {
+      "Turn {session.current.turns.size}: {outcome(turn)}"
+    }
+  </p>
+}
+
 view AboutTile(tile: Tile) {
   <h3>{tile_name(tile)}</h3>
   <p>{tile_help(tile)}</p>

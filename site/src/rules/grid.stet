@@ -24,3 +24,18 @@ pub fn distance(a: Cell, b: Cell) -> Int {
 pub fn touches(a: Cell, b: Cell) -> Bool { distance(a, b) == 1 }
 
 pub fn neighbors(cell: Cell) -> List<Cell> { cells.filter(other => touches(cell, other)) }
+
+pub type Direction = left | right | up | down
+
+// The next cell that way, or the same one at an edge. No cell is straight above another, so going
+// up or down zigzags.
+pub fn step(cell: Cell, direction: Direction) -> Cell {
+  options = neighbors(cell).filter(next => match direction {
+    :left => next == cell - 1
+    :right => next == cell + 1
+    :up => row(next) < row(cell)
+    :down => row(next) > row(cell)
+  })
+
+  (if row(cell) % 2 == 0 { options.first() } else { options.last() }) else cell
+}

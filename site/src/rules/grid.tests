@@ -18,3 +18,8 @@ test "a distance is one more than that of the nearest neighbor" (a: Cell, b: Cel
   nearest = neighbors(a).map(next => distance(next, b)).min() else panic("no neighbors")
   expect distance(a, b) == if a == b { 0 } else { nearest + 1 }
 }
+
+test "steps up and down keep to a column, and every step stops at an edge" {
+  expect (step(3, :down), step(10, :down), step(18, :up), step(10, :up)) == (10, 18, 10, 3)
+  expect (step(3, :up), step(48, :down), step(7, :left), step(14, :right)) == (3, 48, 7, 14)
+}

@@ -12,6 +12,9 @@ pub live card: Size = if @chosen_card < session.current.hand.size { @chosen_card
 
 pub var aim: Cell? = none
 
+// The cell that was last aimed at, which is where the keyboard carries on from.
+pub var cursor: Cell = 25
+
 pub live forecast: Turn? = if @aim is some(cell) and not playback.is_playing {
   session.current.forecast(Play { card: @card, cell })
 } else {
@@ -22,7 +25,10 @@ pub fn hold(position: Size) {
   if position < session.current.hand.size { @chosen_card = position }
 }
 
-pub fn aim_at(cell: Cell?) { @aim = cell }
+pub fn aim_at(cell: Cell?) {
+  @aim = cell
+  @cursor = cell else @cursor
+}
 
 // While the crabs are still moving, this only hurries them, since the player can't see the beach
 // as it will be.
