@@ -3,6 +3,7 @@ import widgets/dialog
 import widgets/toasts
 import widgets/tooltips
 import ./board/board { Board }
+import ./dialogs/help { Help }
 import ./dialogs/levels { Levels }
 import ./keys
 import ./panel/ending { Ending }
@@ -14,8 +15,9 @@ import ./rules/level
 import ./sea { Sea }
 import ./state/playback
 import ./state/session
+import ./state/sound
 
-type Dialog = levels
+type Dialog = levels | help
 
 var open_dialog: Dialog? = none
 
@@ -46,6 +48,7 @@ view Page() {
       </div>
     </main>
     if @open_dialog == :levels { <Levels on.close={@open_dialog = none}/> }
+    if @open_dialog == :help { <Help on.close={@open_dialog = none}/> }
     <Announcer/>
     <dialog.ConfirmDialog/>
     <toasts.ToastList/>
@@ -57,6 +60,17 @@ view Toolbar() {
   <div class="toolbar">
     <button on.click={@open_dialog = :levels}>
       <Icon name={icons.map}/><span>"Beaches and puzzles"</span>
+    </button>
+    <button on.click={@open_dialog = :help}>
+      <Icon name={icons.life_buoy}/><span>"How to play"</span>
+    </button>
+    <button
+      aria-label="Sound"
+      data-tip="Sound"
+      aria-pressed={sound.is_on}
+      on.click={sound.toggle()}
+    >
+      <Icon name={if sound.is_on { icons.volume_2 } else { icons.volume_x }}/>
     </button>
   </div>
 }

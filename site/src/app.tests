@@ -1,11 +1,11 @@
-import test_tabs { css, open_tab, wait }
-import ./helpers { play_at, held, on_cell, pieces, score }
+import test_tabs { css }
+import ./helpers { held, on_cell, open_muted, pieces, play_at, score }
 
 with test_tabs
 
 // Saved games and shared links rely on a beach's number always giving the same deal.
 test "beach 1 has its own village and pieces" {
-  tab = open_tab("/?beach=1")
+  tab = open_muted("/?beach=1")
   expect tab.count(css(".board .crab")) == 9
   expect tab.texts(css(".scenery .seashell")).join(" ") == "1 2 3 4 1 2 5 3 6"
   expect pieces(tab) == "Top shell 5, Top shell 6, Whelk 7, Top shell 4"
@@ -15,7 +15,7 @@ test "beach 1 has its own village and pieces" {
 }
 
 test "a shell rehouses the street, and Undo puts everything back" {
-  tab = open_tab("/?beach=1")
+  tab = open_muted("/?beach=1")
   expect tab.is_disabled("Undo")
   tab.click("Piece 3: Whelk 7")
   play_at(tab, 26)
@@ -31,16 +31,16 @@ test "a shell rehouses the street, and Undo puts everything back" {
 }
 
 test "a click on a crab or a rock costs nothing" {
-  tab = open_tab("/?beach=1")
+  tab = open_muted("/?beach=1")
   play_at(tab, 25)
   play_at(tab, 36)
   expect score(tab) == "0 0 24"
 }
 
 test "a game survives a reload, and two tabs take turns at it" {
-  tab = open_tab("/?beach=1")
-  other = open_tab("/?beach=1")
-  elsewhere = open_tab("/?puzzle=2")
+  tab = open_muted("/?beach=1")
+  other = open_muted("/?beach=1")
+  elsewhere = open_muted("/?puzzle=2")
   play_at(tab, 26)
   play_at(elsewhere, 0)
   play_at(other, 44)
@@ -50,14 +50,14 @@ test "a game survives a reload, and two tabs take turns at it" {
 }
 
 test "a damaged save, or an address that names no level, gives a fresh beach" {
-  tab = open_tab(each("/", "/?puzzle=9", "/?beach=-1", "/?beach=crab"))
+  tab = open_muted(each("/", "/?puzzle=9", "/?beach=-1", "/?beach=crab"))
   tab.store(:local, "logbook", "[not a logbook")
   tab.reload()
   expect score(tab) == "0 0 24"
 }
 
 test "the game goes on when it can't be saved" {
-  tab = open_tab("/?beach=1")
+  tab = open_muted("/?beach=1")
   tab.set_storage_full(true)
   play_at(tab, 26)
   play_at(tab, 44)

@@ -1,4 +1,11 @@
-import test_tabs { BrowserTab, css }
+import test_tabs { BrowserTab, css, open_tab }
+
+// Sound would move a test from the simulated browser to Chromium, which is much slower.
+pub fn open_muted(address: Str) -> BrowserTab {
+  tab = open_tab(address)
+  tab.store(:local, "muted", "true")
+  tab
+}
 
 pub fn click_cell(tab: BrowserTab, cell: Int) { tab.click(css("#cell-{cell}")) }
 

@@ -1,10 +1,10 @@
-import test_tabs { css, open_tab }
-import ./helpers { held, on_cell, score }
+import test_tabs { css }
+import ./helpers { held, on_cell, open_muted, score }
 
 with test_tabs
 
 test "a turn can be played and undone with the keyboard alone, and is announced" {
-  tab = open_tab("/?beach=1")
+  tab = open_muted("/?beach=1")
   tab.press("3")
   tab.press("right")
   expect held(tab) == "Whelk 7" and tab.is_focused(css("#cell-26"))
@@ -19,7 +19,7 @@ test "a turn can be played and undone with the keyboard alone, and is announced"
 }
 
 test "the key for a piece that isn't there changes nothing" {
-  tab = open_tab("/?puzzle=2")
+  tab = open_muted("/?puzzle=2")
   tab.press("2")
   tab.press("4")
   expect held(tab) == "Top shell 4"

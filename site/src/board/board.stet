@@ -4,8 +4,8 @@ import ../state/playback
 import ../state/session
 import ./cells { Cells }
 import ./crowd { Crowd }
-import ./geometry { board_height, board_width }
-import ./preview { Ghost, Marks }
+import ./geometry { board_height, board_width, center }
+import ./preview { Ghost, Marks, Suggestion }
 import ./scenery { Scenery }
 import ./script { Scene }
 
@@ -16,6 +16,9 @@ pub view Board() {
     <Cells/>
     <g aria-hidden="true">
       if controls.forecast is some(turn) { <Ghost turn={turn}/> }
+      if controls.suggestion is some(cell) and controls.aim != cell {
+        <Suggestion at={center(cell)}/>
+      }
       <Scenery beach={@village.beach}/>
       <Crowd scene={playback.scene else Scene { crabs: @village.crabs }}/>
       if controls.forecast is some(turn) { <Marks turn={turn}/> }

@@ -9,3 +9,12 @@ rect { stroke: white; stroke-width: 2 }
 text { fill: white; font-size: 18px; font-weight: 800; text-anchor: middle }
 .length { fill: var(--teal) }
 .meal { fill: #2b7a3f }
+
+.suggestion text { fill: var(--teal) }
+.suggestion circle { fill: #fffdf5; stroke: var(--teal); stroke-width: 3; stroke-dasharray: 9 5.9 }
+
+@media (prefers-reduced-motion: no-preference) {
+  .suggestion circle { animation: beckon 900ms ease-in-out infinite alternate }
+}
+
+@keyframes beckon { to { scale: 1.12 } }

@@ -32,10 +32,18 @@ pub view Marks(turn: Turn) {
   }
 }
 
+pub view Suggestion(at: Point) {
+  <g class="suggestion" transform={at.translate()}>
+    <circle r="38"/>
+    <text y="-3">"Try"</text>
+    <text y="17">"here"</text>
+  </g>
+}
+
 // An arrow stops this far short of each shell's center, to leave its number clear.
 const arrow_gap = 32.0
 
-view Arrow(points: List<Point>) {
+pub view Arrow(points: List<Point>) {
   live tail = points[0].toward(points[1], arrow_gap)
   live bend = points[points.size - 2]
   live tip = points[points.size - 1].toward(@bend, arrow_gap)

@@ -1,5 +1,5 @@
-import test_tabs { css, open_tab }
-import ../helpers { play_at, score }
+import test_tabs { css }
+import ../helpers { open_muted, play_at, score }
 import ../rules/day
 import ../rules/game { Play }
 import ../rules/grid { cells }
@@ -7,7 +7,7 @@ import ../rules/grid { cells }
 with test_tabs
 
 test "a puzzle that's missed can be tried again, and one that's solved leads to the next" {
-  tab = open_tab("/?puzzle=2")
+  tab = open_muted("/?puzzle=2")
   play_at(tab, 22)
   play_at(tab, 26)
   expect tab.is_visible("Your longest chain was 3, and the goal is 6.")
@@ -22,7 +22,7 @@ test "a puzzle that's missed can be tried again, and one that's solved leads to 
 }
 
 test "starting a beach over asks first" {
-  tab = open_tab("/?beach=1")
+  tab = open_muted("/?beach=1")
   play_at(tab, 26)
   tab.click("Start over")
   tab.click("Cancel")
@@ -33,7 +33,7 @@ test "starting a beach over asks first" {
 }
 
 test "going Back while that question is open clears nothing" {
-  tab = open_tab("/?puzzle=1")
+  tab = open_muted("/?puzzle=1")
   play_at(tab, 16)
   tab.click("Beaches and puzzles")
   tab.click("New beach")
@@ -46,7 +46,7 @@ test "going Back while that question is open clears nothing" {
 
 test "a whole day ends with its totals, a chart of its chains, and a result to share" {
   set_time_limit(120s)
-  tab = open_tab("/?beach=1")
+  tab = open_muted("/?beach=1")
   var game = day.deal(1), lengths = List<Int>(), joy = 0
   for turns in 0..24 {
     expect tab.texts(css(".tide"))

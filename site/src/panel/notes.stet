@@ -33,7 +33,8 @@ pub view Notes() {
       if @game.turns.last() is some(turn) {
         <Report turn={turn} lead="Last turn"/>
       } else {
-        <p class="invitation">"Try a cell of open sand, to see what would happen there."</p>
+        <p>"Each crab that moves leaves a shell for the next. How long a chain can you start?"</p>
+        <p class="invitation">"Point at open sand to see what would happen there."</p>
       }
     }
   </section>

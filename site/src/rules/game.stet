@@ -70,3 +70,9 @@ pub fn Game.play(edit self, play: Play) -> Turn? {
   if @deck.is_empty() { _ = @hand.remove(play.card) } else { @hand[play.card] = @deck.remove(0) }
   turn
 }
+
+// Where a piece would start the longest chain, if it would start one anywhere.
+pub fn Game.best_cell(self, card: Size) -> Cell? {
+  options = grid.cells.filter_map(cell => @forecast(Play { card, cell }))
+  options.filter(turn => not turn.moves.is_empty()).max_by(turn => turn.moves.size)?.play.cell
+}

@@ -21,6 +21,13 @@ pub live forecast: Turn? = if @aim is some(cell) and not playback.is_playing {
   none
 }
 
+// Someone who has never played is shown where their first shell would do the most.
+pub live suggestion: Cell? = if session.records.visits.is_empty() {
+  session.current.best_cell(@card)
+} else {
+  none
+}
+
 pub fn hold(position: Size) {
   if position < session.current.hand.size { @chosen_card = position }
 }

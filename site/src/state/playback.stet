@@ -2,6 +2,7 @@
 import ../board/script { Scene }
 import ../rules/game { Game, Turn }
 import ./session
+import ./sound
 
 data Show { before: Game, after: Game }
 
@@ -29,6 +30,7 @@ pub action perform(turn: Turn, before: Game) {
 
   @show = Show { before, after: session.current }
   @cheered = none
+  sound.thud()
   if not Window.matches_media("(prefers-reduced-motion: reduce)") {
     for next in script.script(turn) { await act_out(next) }
   }
@@ -36,11 +38,14 @@ pub action perform(turn: Turn, before: Game) {
   @scene = none
   if turn.moves.size < 2 { return }
   @cheered = turn
+  sound.flourish(turn.moves.size)
   await sleep(1800ms)
   @cheered = none
 }
 
 fn act_out(next: Scene) {
+  moves_shown = @scene?.links.size else 0
+  if next.links.size > moves_shown { sound.move_in(moves_shown) }
   @scene = next
   @progress = 0.0
   start = await Window.next_frame()

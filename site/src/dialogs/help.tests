@@ -1,0 +1,21 @@
+import test_tabs { css }
+import ../helpers { open_muted, play_at }
+
+with test_tabs
+
+test "the help leads to the first puzzle" {
+  tab = open_muted("/")
+  tab.click("How to play")
+  expect tab.count(css("dialog")) == 1
+  tab.click("Learn with the first puzzle")
+  expect tab.is_visible("1. Moving day") and tab.count(css("dialog")) == 0
+}
+
+test "a new player is shown a good first move, and no more" {
+  tab = open_muted("/?beach=1")
+
+  // That's the center of cell 9, the first of those that Pip can reach.
+  expect tab.attribute(css(".suggestion"), "transform") == "translate(260.0 154.0)"
+  play_at(tab, 9)
+  expect tab.is_visible("Last turn: a chain of 4") and tab.count(css(".suggestion")) == 0
+}
