@@ -26,3 +26,7 @@
   background: var(--paper);
   box-shadow: 0 3px 0 var(--driftwood);
 }
+
+h2, h3 { font-family: var(--font-heading) }
+dialog { background: var(--paper); color: var(--ink) }
+dialog h2 { font-size: 1.35rem }

@@ -11,7 +11,7 @@
 
 main { display: grid; grid-template-columns: minmax(0, 36rem); justify-content: center; gap: 0.6rem; padding: 2.2rem 0.6rem 0.75rem }
 .heading { display: flex; flex-wrap: wrap; align-items: baseline; justify-content: space-between }
-h2 { margin: 0; font-size: 1.3rem }
+h2 { margin: 0; font-size: 1.45rem }
 .tide { color: var(--faint-ink); font-style: italic }
 .tip { width: 100%; margin: 0.2rem 0 0; font-size: 0.92rem; line-height: 1.35 }
 .shore { margin-inline: -0.5rem }

@@ -13,7 +13,7 @@ h1 span { color: #ffe6a8; font-style: italic; white-space: nowrap }
   .surf .wet-sand { animation-duration: 19s }
 }
 
-@media (max-width: 52rem) {
+@media (width < 52rem) {
   .bar { padding: 0.6rem 0.75rem 0.1rem }
   h1 { font-size: 1.1rem }
   h1 span { display: block }

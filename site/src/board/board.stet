@@ -20,7 +20,10 @@ pub view Board() {
         <Suggestion at={center(cell)}/>
       }
       <Scenery beach={@village.beach}/>
-      <Crowd scene={playback.scene else Scene { crabs: @village.crabs }}/>
+      <Crowd
+        scene={playback.scene else Scene { crabs: @village.crabs }}
+        is_asleep={playback.shown_game.is_over()}
+      />
       if controls.forecast is some(turn) { <Marks turn={turn}/> }
       if playback.cheered is some(turn) {
         <g transform="translate({board_width / 2.0} 110)">

@@ -10,5 +10,6 @@
 .open { cursor: pointer }
 .cell.in-range { fill: #d9eddc; stroke: #a5d0c0 }
 .cell.aimed { fill: #fffdf5; stroke: var(--teal); stroke-width: 3 }
+.cell.vacant { fill: #ffe79a; stroke: var(--gold); stroke-width: 4 }
 .cell:focus { outline: none }
 .cell:focus-visible { stroke: var(--ink); stroke-width: 4 }

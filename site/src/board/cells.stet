@@ -49,6 +49,7 @@ view CellButton(cell: Cell) {
     class="cell"
     class.open={session.current.village.is_open(cell) and not session.current.is_over()}
     class.in-range={@in_range.has(cell)}
+    class.vacant={playback.scene is some(scene) and scene.vacancy == cell}
     class.aimed={controls.aim == cell}
     d={hexagon}
     transform={center(cell).translate()}

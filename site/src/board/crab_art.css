@@ -2,6 +2,7 @@
 .legs, .stalks { fill: none; stroke: #a8431f; stroke-width: 2.6 }
 .eyes { transform-origin: 0 -17px }
 .sweat { fill: #a9e4ff; stroke: #2f86b3; stroke-width: 1 }
+.snore { fill: none; stroke: #5b4a8c; stroke-width: 1.8 }
 .tail { stroke: #7d2c17; stroke-width: 1.5 }
 text { fill: var(--ink); font-size: 17px; font-weight: 800; text-anchor: middle }
 .meter { fill: #fffaf0; stroke: #d9bf8e }

@@ -5,12 +5,12 @@ import ./crab_art { CrabArt }
 import ./geometry { along, center }
 import ./script { Scene }
 
-pub view Crowd(scene: Scene) {
+pub view Crowd(scene: Scene, is_asleep: Bool) {
   live eased = playback.progress * playback.progress * (3.0 - 2.0 * playback.progress)
 
   for id, crab in scene.crabs key id {
     if not scene.walkers.any(walker => walker.id == id) {
-      <CrabArt crab={crab} at={center(crab.home)}/>
+      <CrabArt crab={crab} at={center(crab.home)} is_asleep={is_asleep}/>
     }
   }
   for link in scene.links {

@@ -9,6 +9,15 @@ rect { stroke: white; stroke-width: 2 }
 text { fill: white; font-size: 18px; font-weight: 800; text-anchor: middle }
 .length { fill: var(--teal) }
 .meal { fill: #2b7a3f }
+.tap-again { fill: var(--ink) }
+
+@media not (pointer: coarse) {
+  .tap-again { display: none }
+}
+
+@media (width < 36rem) {
+  :is(.length, .tap-again) > * { scale: 1.35 }
+}
 
 .suggestion text { fill: var(--teal) }
 .suggestion circle { fill: #fffdf5; stroke: var(--teal); stroke-width: 3; stroke-dasharray: 9 5.9 }

@@ -30,6 +30,7 @@ pub view Marks(turn: Turn) {
       <Tag at={center(crab.home)} drop={-42.0} words={"+{extra}"} class="meal"/>
     }
   }
+  <Tag at={center(turn.play.cell)} drop={-54.0} words="Tap again" class="tap-again"/>
 }
 
 pub view Suggestion(at: Point) {

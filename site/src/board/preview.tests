@@ -56,6 +56,7 @@ test "a finger looks with one tap, and plays with a second on the same cell" {
   tab.tap(css("#cell-12"))
   tab.tap(css("#cell-26"))
   expect score(tab) == "0 0 24" and tab.is_visible("Here: a chain of 4")
+  expect tab.texts(css(".tap-again")) == ["Tap again"]
   tab.tap(css("#cell-26"))
   tab.tap("Skip")
   expect score(tab) == "4 64 23"

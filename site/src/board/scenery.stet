@@ -18,7 +18,8 @@ pub view Scenery(beach: Beach) {
 pub fn lane_network(beach: Beach) -> Text {
   var path = ""
   for cell in cells.filter(cell => beach[cell] == :lane) {
-    path.add("M{center(cell).pair()}m-10 0h20")
+    // A small loop shows which cell the lane is on.
+    path.add("M{center(cell).pair()}m-12 0a12 12 0 0 0 24 0a12 12 0 0 0-24 0")
     for next in neighbors(cell) {
       if beach[next] is :shell(_) or (beach[next] == :lane and next > cell) {
         path.add("M{center(cell).pair()}L{center(next).pair()}")

@@ -5,7 +5,7 @@ import ../rules/grid { Cell, row }
 import ../words { crab_name }
 import ./geometry { Point, board_width, center, route }
 
-const line_spacing = 66.0
+const line_spacing = 78.0
 
 // A crab that's out of its shell.
 pub data Walker { key id: CrabId, path: List<Point> }
@@ -18,6 +18,7 @@ pub data Scene {
   crabs: List<Crab>,
   // The moves that were made before this scene.
   links: List<Link> = [],
+  vacancy: Cell? = none,
   walkers: List<Walker> = [],
   // The places in the line, if there is one.
   line: List<Point> = [],
@@ -28,11 +29,12 @@ pub data Scene {
 pub fn script(turn: Turn) -> List<Scene> {
   if turn.tile is not :shell(_) { return [] }
   var scenes = List<Scene>()
-  var stage = Scene { crabs: turn.before.crabs }
+  var stage = Scene { crabs: turn.before.crabs, vacancy: turn.play.cell }
   for move in turn.moves {
     scenes.append(
       if move.line.size == 1 { [walk_in(stage, turn, move)] } else { line_up(stage, turn, move) }
     )
+    stage.vacancy = stage.crabs[move.crab].home
     stage.crabs[move.crab] = Crab { home: move.into.cell, size: move.into.size }
     stage.links.push(Link { number: stage.links.size + 1, cell: move.into.cell })
   }

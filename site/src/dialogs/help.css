@@ -1,4 +1,5 @@
-.help { width: 42rem; font-size: 0.92rem; --gap: 0.55rem }
+.help { width: 42rem; font-size: 0.92rem }
+.stack { gap: 0.55rem }
 h2, p, ol, li { margin: 0 }
 ol { display: grid; gap: 0.3rem; padding-left: 1.3rem }
 .street { width: 100%; max-height: 5.5rem }

@@ -1,4 +1,5 @@
 .levels { width: 40rem }
+.stack { gap: 0.7rem }
 h2, p { margin: 0 }
 .puzzles { display: grid; grid-template-columns: 1fr 1fr; gap: 0.5rem }
 .puzzle { display: block; padding: 0.45rem 0.75rem; border: 2px solid var(--driftwood); border-radius: var(--radius); background: var(--paper) }

@@ -1,4 +1,4 @@
-.ending { --gap: 0.55rem; text-align: center }
+.ending { display: grid; gap: 0.55rem; text-align: center }
 h3, p, figure { margin: 0 }
 h3 { color: var(--coral); font-size: 1.5rem }
 .pair { display: grid; grid-template-columns: 1fr 1fr; gap: 0.5rem }

@@ -9,7 +9,7 @@ import ../state/session
 live stars = session.open_level.stars(session.current.longest_chain)
 
 pub view Ending() {
-  <section class="ending paper stack" aria-label="Result">
+  <section class="ending paper" aria-label="Result">
     match session.open_level {
       :beach(_) => <EndOfDay played={session.current}/>
       :puzzle(number) => <EndOfPuzzle number={number} longest={session.current.longest_chain}/>

@@ -24,3 +24,7 @@
 
 .coming { width: 2.75rem }
 .muted { color: var(--faint-ink) }
+
+@media (width < 52rem) {
+  .piece :global(svg) { height: 3.2rem }
+}

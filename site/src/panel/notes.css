@@ -1,12 +1,8 @@
 .notes { display: grid; align-content: start; gap: 0.3rem; min-height: 8rem; font-size: 0.9rem; line-height: 1.4 }
 h3, p, li { margin: 0 }
-h3 { font-size: 1.1rem }
-p:not(.touch-only) + h3 { margin-top: 0.5rem }
+h3 { font-size: 1.2rem }
+p + h3 { margin-top: 0.5rem }
 ol { margin: 0; padding-left: 1.6rem }
 small { float: right; color: var(--faint-ink) }
 .sum { padding-top: 0.3rem; border-top: 1px dashed var(--driftwood); text-align: right }
-.invitation, .touch-only, .sum { color: var(--teal); font-weight: 700 }
-
-@media not (any-pointer: coarse) {
-  .touch-only { display: none }
-}
+.invitation, .sum { color: var(--teal); font-weight: 700 }

@@ -19,7 +19,6 @@ pub view Notes() {
       </div>
       <p>{scene.caption}</p>
     } else if controls.forecast is some(turn) {
-      <p class="touch-only">"Tap the same cell again to set it down."</p>
       <Report turn={turn} lead="Here"/>
       if turn.tile is not :shell(_) { <p>{tile_help(turn.tile)}</p> }
     } else if controls.aim is some(cell) and @game.village.resident(cell) is some(id) {
@@ -47,6 +46,7 @@ pub view Announcer() {
       "{tile_name(turn.tile)} here: {outcome(turn)}"
     } else if session.current.turns.last() is some(turn) {
       "Turn {session.current.turns.size}: {outcome(turn)}"
+      if session.current.is_over() { ". The game is over." }
     }
   </p>
 }

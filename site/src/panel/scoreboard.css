@@ -8,3 +8,9 @@ dd { margin: 0; font-size: 1.8rem; font-weight: 800; line-height: 1.15 }
 li { display: flex; align-items: center; gap: 0.25rem; margin: 0; color: var(--faint-ink); font-size: 0.8rem }
 .met { color: var(--ink); font-weight: 700 }
 .met :global(svg) { fill: var(--gold); color: #a36a00 }
+
+@media (width < 52rem) {
+  .scoreboard { padding-block: 0.4rem }
+  dd { font-size: 1.3rem }
+  .goals { margin-top: 0.2rem; padding-top: 0.3rem }
+}

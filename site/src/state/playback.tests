@@ -14,11 +14,12 @@ test "the crabs line up by size, move one at a time, and are then counted" {
   tab = start_chain()
   expect tab.is_visible("2 crabs line up for size 5.") and score(tab) == "0 0 24"
   expect tab.texts(css(".crab.out")) == ["4", "2"]
-  expect tab.attribute(css(".crab.out", text: "4"), "transform") == "translate(427.0 392.0)"
+  expect tab.attribute(css(".crab.out", text: "4"), "transform") == "translate(421.0 392.0)"
   wait(400ms)
   expect tab.is_visible("Pip is the most cramped, and moves in.")
   wait(3400ms)
   expect tab.is_visible("Fig comes ashore for the spare size 1.")
+  expect tab.attribute(css(".vacant"), "id") == "cell-30"
   expect tab.texts(css(".move-number")) == ["1", "2", "3", "4"]
   wait(1s)
   expect tab.texts(css(".cheer text")) == ["A chain of 4!", "+64 joy"] and score(tab) == "4 64 23"
