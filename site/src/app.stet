@@ -16,6 +16,7 @@ import ./sea { Sea }
 import ./state/playback
 import ./state/session
 import ./state/sound
+import ./words { level_title }
 
 type Dialog = levels | help
 
@@ -32,7 +33,7 @@ view Page() {
     <Sea><Toolbar/></Sea>
     <main>
       <div class="heading">
-        <h2>{session.open_level.title()}</h2>
+        <h2>{level_title(session.open_level)}</h2>
         if @tide is some(tide) { <span class="tide">"{tide.name} tide"</span> }
         if session.open_level is :puzzle(number) { <p class="tip">{level.puzzle(number).tip}</p> }
       </div>

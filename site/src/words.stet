@@ -1,9 +1,11 @@
 // What the page calls things.
+import locale
 import ./board/tile_art { species }
 import ./rules/beach { Tile, food }
 import ./rules/chain { CrabId }
 import ./rules/game { Turn }
 import ./rules/grid { Cell, column, distance, row }
+import ./rules/level { Level }
 import ./rules/village { Village }
 
 const names: List<Text> = [
@@ -13,6 +15,14 @@ const names: List<Text> = [
 ]
 
 pub fn crab_name(id: CrabId) -> Text { names[id % names.size] }
+
+pub fn level_title(named: Level) -> Text {
+  if named.date() is some(date) { return locale.date(date, style: :long) }
+  match named {
+    :beach(number) => "Beach {number}"
+    :puzzle(number) => "{number}. {level.puzzle(number).name}"
+  }
+}
 
 pub fn tile_name(tile: Tile) -> Text {
   match tile {

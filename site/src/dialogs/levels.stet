@@ -7,6 +7,7 @@ import ../rules/day { turns_in_a_day }
 import ../rules/level { Level, puzzle_count }
 import ../rules/logbook { Visit }
 import ../state/session
+import ../words { level_title }
 
 data PastBeach { number: u32, chain: Int, joy: Int, turns: Int }
 PastBeach is fields.Fields
@@ -57,7 +58,7 @@ view PuzzleButton(puzzle: Level, on.choose: Level) {
   live is_solved = puzzle.stars(session.records.visit(puzzle).best_chain) > 0
 
   <button class="puzzle plain" class.solved={@is_solved} on.click={on.choose(puzzle)}>
-    <b>{puzzle.title()}</b>
+    <b>{level_title(puzzle)}</b>
     <small>
       if @is_solved { " ★ Solved" } else { " Chain of {puzzle.goals()[0]}" }
     </small>
@@ -82,7 +83,7 @@ view PastBeaches(on.choose: Level) {
     view cell(beach, field) {
       if field == "number" {
         <button class="link" on.click={on.choose(:beach(beach.number))}>
-          "Beach {beach.number}"
+          {level_title(:beach(beach.number))}
         </button>
       } else {
         "{@table.cell_text(beach, field)}"

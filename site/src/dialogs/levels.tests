@@ -1,4 +1,5 @@
 import test_tabs { css, open_tab, wait }
+import time
 import ../helpers { held, play_at, score }
 
 with test_tabs
@@ -39,4 +40,10 @@ test "midnight leaves the game alone, and brings a new beach for the asking" {
   tab.click("Today's beach")
   expect tab.texts(css(".heading h2")) != yesterday
   expect tab.texts(css(".heading h2")) == open_tab("/", browser: "friend").texts(css(".heading h2"))
+}
+
+test "a day's beach is named for its date" {
+  expect level.beach_on(time.Date { year: 2027, month: 1, day: 8 }) == :beach(20270108)
+  expect open_tab("/?beach=20270108").is_visible("January 8, 2027")
+  expect open_tab("/?beach=20271308").is_visible("Beach 20271308")
 }

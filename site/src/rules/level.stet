@@ -1,5 +1,6 @@
 // What can be played: a day on a numbered beach, or a puzzle.
 import json { Json }
+import time
 import ./day
 import ./game { Game, Play }
 import ./puzzles { Puzzle, puzzles }
@@ -13,11 +14,16 @@ pub Level is Json
 
 pub fn puzzle(number: PuzzleNumber) -> Puzzle { puzzles[number - 1] }
 
-pub fn Level.title(self) -> Text {
-  match self {
-    :beach(number) => "Beach {number}"
-    :puzzle(number) => "{number}. {puzzle(number).name}"
-  }
+// Each date has a beach of its own, whose number is the date's digits.
+pub fn beach_on(date: time.Date) -> Level {
+  :beach(u32(date.year * 10_000 + date.month * 100 + date.day))
+}
+
+pub fn Level.date(self) -> time.Date? {
+  :beach(number) = self else return none
+  digits = "{number}"
+  if digits.size != 8 { return none }
+  time.Date.parse("{digits[..4]}-{digits[4..6]}-{digits[6..]}")
 }
 
 // The length of chain that earns each star.

@@ -22,7 +22,7 @@ pub live current = @open_level.replay(@plays)
 
 pub fn todays_beach() -> Level {
   today = locale.local_date(Clock.now()) else panic("the clock is outside the calendar")
-  :beach(u32(today.year * 10_000 + today.month * 100 + today.day))
+  level.beach_on(today)
 }
 
 pub fn new_beach() -> Level { :beach(u32(Random.below(1_000_000))) }
