@@ -14,8 +14,8 @@ test "the help leads to the first puzzle" {
 test "a new player is shown a good first move, and no more" {
   tab = open_muted("/?beach=1")
 
-  // That's the center of cell 9, the first of those that Pip can reach.
-  expect tab.attribute(css(".suggestion"), "transform") == "translate(260.0 154.0)"
-  play_at(tab, 9)
+  // That's the center of cell 17, the first of those beside Pip.
+  expect tab.attribute(css(".suggestion"), "transform") == "translate(310.0 241.0)"
+  play_at(tab, 17)
   expect tab.is_visible("Last turn: a chain of 4") and tab.count(css(".suggestion")) == 0
 }

@@ -71,8 +71,14 @@ pub fn Game.play(edit self, play: Play) -> Turn? {
   turn
 }
 
-// Where a piece would start the longest chain, if it would start one anywhere.
+// Where a piece would start the longest chain, if it would start one anywhere. Of cells that are
+// as good, the nearest to the first mover is the easiest to understand.
 pub fn Game.best_cell(self, card: Size) -> Cell? {
   options = grid.cells.filter_map(cell => @forecast(Play { card, cell }))
-  options.filter(turn => not turn.moves.is_empty()).max_by(turn => turn.moves.size)?.play.cell
+  best = try options.filter(turn => not turn.moves.is_empty()).max_by(turn => {
+    first_mover = turn.before.crabs[turn.moves[0].crab]
+    (turn.moves.size, -grid.distance(first_mover.home, turn.play.cell))
+  })
+
+  best.play.cell
 }
