@@ -1,4 +1,4 @@
-import test_tabs { css }
+import test_tabs { css, wait }
 import ./helpers { held, on_cell, open_muted, pieces, play_at, score }
 
 with test_tabs
@@ -62,4 +62,19 @@ test "the game goes on when it can't be saved" {
   play_at(tab, 26)
   play_at(tab, 44)
   expect score(tab) == "4 64 22"
+}
+
+test "the beach and the hand fit on a phone together" {
+  tab = open_muted("/?beach=1")
+  tab.resize(360, 640)
+  hand = tab.bounding_box(css(".pieces"))
+  expect not tab.overflows_horizontally(css("html")) and hand.y + hand.height <= 640.0
+}
+
+test "after any clicking about, there are as many crabs as shells" {
+  set_time_limit(120s)
+  tab = open_muted(each("/?beach=1", "/?puzzle=3"))
+  tab.run_random_steps(60)
+  wait(20s)
+  expect tab.count(css(".board .crab")) == tab.count(css(".scenery .seashell"))
 }

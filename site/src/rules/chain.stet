@@ -48,7 +48,7 @@ pub fn line_up(beach: Beach, crabs: [Crab], shell: Shell) -> List<CrabId> {
 fn most_cramped(crabs: [Crab], line: [CrabId]) -> CrabId? { line.max_by(id => crabs[id].squeeze) }
 
 // The shell that's vacant once `moves` have been made, if `first` was vacant before them.
-pub fn left_vacant(crabs: [Crab], first: Shell, moves: [Move]) -> Shell {
+pub spec fn left_vacant(crabs: [Crab], first: Shell, moves: [Move]) -> Shell {
   if moves.last() is some(move) { crabs[move.crab].shell() } else { first }
 }
 

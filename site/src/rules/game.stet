@@ -1,9 +1,9 @@
 // A game: the village, the pieces that are dealt, and the score.
 import json { Json }
 import ./beach { Tile }
-import ./chain { Move }
+import ./chain { Move, Shell, is_chain }
 import ./grid { Cell }
-import ./village { Village }
+import ./village { Village, have_moved }
 
 const hand_size = 4
 
@@ -44,6 +44,14 @@ pub fn Game.plays(self) -> List<Play> { @turns.map(turn => turn.play) }
 pub fn Game.forecast(self, play: Play) -> Turn? {
   claim (result is none)
     == (@is_over() or play.card >= @hand.size or not @village.is_open(play.cell))
+  claim if result is some(turn) {
+    turn.after.beach[play.cell] == @hand[play.card]
+      and have_moved(turn.after.crabs, @village.crabs, turn.moves)
+  }
+
+  claim if result is some(turn) and @hand[play.card] is :shell(size) {
+    is_chain(turn.moves, turn.after.beach, @village.crabs, Shell { cell: play.cell, size })
+  }
 
   if @is_over() { return none }
   tile = try @hand.get(play.card)

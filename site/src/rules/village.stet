@@ -69,7 +69,7 @@ pub fn Village.place(edit self, cell: Cell, tile: Tile) -> List<Move> {
 }
 
 // Each crab in the chain has moved once, into the shell that it won, and nobody else has moved.
-spec fn have_moved(after: [Crab], before: [Crab], moves: [Move]) -> Bool {
+pub spec fn have_moved(after: [Crab], before: [Crab], moves: [Move]) -> Bool {
   after.size >= before.size
     and (every move in moves {
       move.crab < before.size and after[move.crab].shell() == move.into
