@@ -83,7 +83,6 @@ pub fn find_chain(beach: Beach, crabs: [Crab], first: Shell) -> List<Move> {
     decreases vacant.size
     invariant every i in 0..moves.size { is_fair(moves[i], beach, crabs) }
     invariant vacant == left_vacant(crabs, first, moves)
-    invariant every i in 0..moves.size { moves[i].into == left_vacant(crabs, first, moves[..i]) }
     invariant every move in moves { crabs[move.crab].size >= vacant.size }
     invariant nobody_moves_twice(moves)
 

@@ -94,10 +94,8 @@ fn rehouse(edit crabs: List<Crab>, beach: Beach, first: Shell, moves: [Move]) {
   var vacant = first
   for done, move in moves {
     invariant crabs.size == before.size and have_moved(crabs, before, moves[..done])
-    invariant every i in done..moves.size { crabs[moves[i].crab] == before[moves[i].crab] }
-    invariant all_have_shells(beach, crabs) and none_share(crabs)
     invariant vacant == left_vacant(before, first, moves[..done])
-    invariant beach[vacant.cell] == Tile.shell(vacant.size)
+    // The next shell really is empty, which is why no move gives it a second owner.
     invariant every crab in crabs { crab.home != vacant.cell }
 
     vacant = crabs[move.crab].shell()

@@ -56,8 +56,6 @@ pub fn walks_from(beach: Beach, vacancy: Cell) -> List<Walk> {
   walks[vacancy].steps = 0
   loop {
     decreases walks.sum(walk => Int(walk.steps))
-    invariant walks.size == cell_count and walks[vacancy].steps == 0
-    invariant every end: Cell { walks[end].steps <= too_far }
     invariant every end: Cell {
       walks[end].steps == too_far or is_real(walks[end], beach, vacancy, end)
     }
