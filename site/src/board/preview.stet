@@ -2,7 +2,7 @@
 import ../rules/beach { food }
 import ../rules/game { Turn }
 import ../rules/grid { distance }
-import ./geometry { Point, center, route }
+import ./geometry { Point, board_width, center, route }
 import ./scenery { lane_network }
 import ./tile_art { Lane, TileArt }
 
@@ -21,16 +21,38 @@ pub view Marks(turn: Turn) {
   for move in turn.moves key move.crab {
     <Arrow points={route(turn.after.beach, turn.before.crabs[move.crab].home, move.into.cell)}/>
   }
-  if turn.tile is :shell(_) {
-    <Tag at={center(turn.play.cell)} drop={34.0} words={"Chain {turn.moves.size}"} class="length"/>
-  }
   for crab in turn.before.crabs key crab.home {
     extra = food(turn.tile, distance(turn.play.cell, crab.home))
     if extra > 0 {
       <Tag at={center(crab.home)} drop={-42.0} words={"+{extra}"} class="meal"/>
     }
   }
-  <Tag at={center(turn.play.cell)} drop={-54.0} words="Tap again" class="tap-again"/>
+  <Labels turn={turn}/>
+}
+
+const label_margin = 74.0
+
+// The labels stay on the beach, and on the side that the first arrow doesn't come from.
+view Labels(turn: Turn) {
+  live middle = center(turn.play.cell)
+  live at = Point { ..@middle, x: @middle.x.clamp(label_margin, board_width - label_margin) }
+  live side = if is_approached_from_below(turn) { -1.0 } else { 1.0 }
+
+  if turn.tile is :shell(_) {
+    <Tag at={@at} drop={42.0 * @side} words={"Chain {turn.moves.size}"} class="length"/>
+  }
+  <Tag
+    at={@at}
+    drop={if turn.tile is :shell(_) { 80.0 * @side } else { 48.0 }}
+    words="Tap again"
+    class="tap-again"
+  />
+}
+
+fn is_approached_from_below(turn: Turn) -> Bool {
+  move = turn.moves.first() else return false
+  points = route(turn.after.beach, turn.before.crabs[move.crab].home, move.into.cell)
+  points[points.size - 2].y > center(move.into.cell).y
 }
 
 pub view Suggestion(at: Point) {
