@@ -2,6 +2,7 @@ import random
 import ../rules/day
 import ../rules/game { Play }
 import ../rules/grid { cells }
+import ../rules/level { Level }
 import ./geometry { board_height }
 
 test "any line fits on the beach" {
@@ -26,4 +27,9 @@ test "no crab jumps between scenes, and each ends where the rules put it" (numbe
 
     expect places == turn.after.crabs.map(crab => center(crab.home))
   }
+}
+
+test "a crab that only tied isn't called the most cramped" {
+  game = Level.puzzle(4).replay([Play { card: 0, cell: 18 }, Play { card: 0, cell: 7 }])
+  expect script(game.turns[1])[1].caption == "Pip wins the tie, and moves in."
 }

@@ -51,6 +51,7 @@ test "a whole day ends with its totals, a chart of its chains, and a result to s
   for turns in 0..24 {
     expect tab.texts(css(".tide"))
       == [["morning tide", "afternoon tide", "evening tide"][turns / 8]]
+    expect tab.count(css(".coming")) == min(3, 23 - turns)
     options = cells.filter_map(cell => game.forecast(Play { card: turns % 4, cell }))
     best = options.max_by(turn => turn.moves.size) else panic("nowhere to play")
     lengths.push(best.moves.size)

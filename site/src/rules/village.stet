@@ -95,6 +95,7 @@ fn rehouse(edit crabs: List<Crab>, beach: Beach, first: Shell, moves: [Move]) {
   for done, move in moves {
     invariant crabs.size == before.size and have_moved(crabs, before, moves[..done])
     invariant vacant == left_vacant(before, first, moves[..done])
+
     // The next shell really is empty, which is why no move gives it a second owner.
     invariant every crab in crabs { crab.home != vacant.cell }
 
