@@ -1,6 +1,6 @@
 // Who takes a vacant shell, and who takes the one that they leave.
 import ./beach { Beach, ShellSize }
-import ./grid { Cell }
+import ./grid { Cell, column, row }
 import ./walking { can_reach, walking_distance, walks_from }
 
 pub const tightest_squeeze = 6
@@ -25,19 +25,42 @@ spec fn may_take(crab: Crab, shell: Shell, beach: Beach) -> Bool {
   crab.size < shell.size and can_reach(beach, crab.home, shell.cell)
 }
 
-// The crabs that can reach the shell and fit inside, with the biggest first. Crabs of one size
-// stand in the order of their homes, starting from the sea.
-pub fn line_up(beach: Beach, crabs: [Crab], shell: Shell) -> List<CrabId> {
-  claim every id in result { id < crabs.size and may_take(crabs[id], shell, beach) }
-  claim every id in 0..crabs.size {
-    if may_take(crabs[id], shell, beach) { result.has(id) }
-  }
+// Whether `a` is bigger than `b`, or else nearer the sea, or else no farther right.
+spec fn has_precedence(a: Crab, b: Crab) -> Bool {
+  if a.size != b.size { return a.size > b.size }
+  if row(a.home) != row(b.home) { return row(a.home) < row(b.home) }
+  column(a.home) <= column(b.home)
+}
 
-  claim every i in 1..result.size { crabs[result[i - 1]].size >= crabs[result[i]].size }
+// The line has each crab that can reach the shell and fit inside, just once, with the biggest
+// first.
+spec fn is_line(line: [CrabId], shell: Shell, beach: Beach, crabs: [Crab]) -> Bool {
+  (every id in line { id < crabs.size and may_take(crabs[id], shell, beach) })
+    and (every id in 0..crabs.size {
+      if may_take(crabs[id], shell, beach) { line.has(id) }
+    })
+    and every behind in 0..line.size {
+      every ahead in 0..behind {
+        line[ahead] != line[behind] and has_precedence(crabs[line[ahead]], crabs[line[behind]])
+      }
+    }
+}
+
+pub fn line_up(beach: Beach, crabs: [Crab], shell: Shell) -> List<CrabId> {
+  claim is_line(result, shell, beach, crabs)
 
   walks = walks_from(beach, shell.cell)
   var line = List<CrabId>()
   for id, crab in crabs {
+    invariant every other in line { other < id and may_take(crabs[other], shell, beach) }
+    invariant every other in 0..id {
+      if may_take(crabs[other], shell, beach) { line.has(other) }
+    }
+
+    invariant every behind in 0..line.size {
+      every ahead in 0..behind { line[ahead] < line[behind] }
+    }
+
     if crab.size < shell.size and walks[crab.home].steps <= walking_distance { line.push(id) }
   }
 
@@ -52,16 +75,22 @@ pub spec fn left_vacant(crabs: [Crab], first: Shell, moves: [Move]) -> Shell {
   if moves.last() is some(move) { crabs[move.crab].shell() } else { first }
 }
 
+// The more cramped crab wins, and a tie goes by size and then by home.
+spec fn wins_over(a: Crab, b: Crab) -> Bool {
+  a.squeeze > b.squeeze or (a.squeeze == b.squeeze and has_precedence(a, b))
+}
+
 pub spec fn is_fair(move: Move, beach: Beach, crabs: [Crab]) -> Bool {
   move.crab < crabs.size and may_take(crabs[move.crab], move.into, beach) and every other in crabs {
-    if may_take(other, move.into, beach) { other.squeeze <= crabs[move.crab].squeeze }
+    if may_take(other, move.into, beach) { wins_over(crabs[move.crab], other) }
   }
 }
 
-// Each shell goes to the most cramped crab that may take it, each move is into the shell that the
-// last one left, and the chain doesn't stop while anyone could move.
+// The crabs that may take a shell line up for it, and the most cramped gets it. Each move is into
+// the shell that the last one left, and the chain doesn't stop while anyone could move.
 pub spec fn is_chain(moves: [Move], beach: Beach, crabs: [Crab], first: Shell) -> Bool {
-  (every i in 0..moves.size { is_fair(moves[i], beach, crabs) })
+  (every move in moves { is_line(move.line, move.into, beach, crabs) })
+    and (every i in 0..moves.size { is_fair(moves[i], beach, crabs) })
     and (every i in 0..moves.size { moves[i].into == left_vacant(crabs, first, moves[..i]) })
     and every crab in crabs { not may_take(crab, left_vacant(crabs, first, moves), beach) }
 }
@@ -81,6 +110,7 @@ pub fn find_chain(beach: Beach, crabs: [Crab], first: Shell) -> List<Move> {
   var moves = List<Move>(), vacant = first
   loop {
     decreases vacant.size
+    invariant every move in moves { is_line(move.line, move.into, beach, crabs) }
     invariant every i in 0..moves.size { is_fair(moves[i], beach, crabs) }
     invariant vacant == left_vacant(crabs, first, moves)
     invariant every move in moves { crabs[move.crab].size >= vacant.size }

@@ -22,6 +22,13 @@ test "the line is by size, but the most cramped crab gets the shell" {
   expect move.line == [1, 2, 0] and move.crab == 0
 }
 
+test "a long line is by size too, and then starts from the sea and from the left" {
+  crowd: List<(Cell, ShellSize, Squeeze)> = [
+    (26, 3, 1), (10, 1, 1), (19, 3, 1), (25, 7, 1), (17, 3, 1), (11, 5, 1),
+  ]
+  expect chain_among(crowd, 18, 8)[0].line == [3, 5, 4, 2, 0, 1]
+}
+
 test "a tie goes to the bigger crab, and then to the one nearer the sea, or farther left" {
   expect movers(chain_among([(17, 1, 6), (19, 4, 6)], 18, 5)) == [1]
   expect movers(chain_among([(17, 4, 6), (11, 4, 6)], 18, 5)) == [1]
