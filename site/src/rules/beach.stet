@@ -19,8 +19,14 @@ pub table food(tile: Tile, away: Int) -> Size {
   _     | _     => 0
 }
 
+// How many cells of this kind are near `home`, not counting `home` itself.
+spec fn count_near(beach: Beach, kind: Tile, home: Cell, within: Int) -> Int {
+  cells.count(cell => beach[cell] == kind and 1 <= distance(cell, home) <= within)
+}
+
 // How much a crab that lives at `home` grows in a turn.
 pub fn growth(beach: Beach, home: Cell) -> Int {
+  claim result == 1 + 2 * count_near(beach, :weed, home, 1) + count_near(beach, :pool, home, 2)
   claim result >= 1
 
   1 + cells.sum(cell => Int(food(beach[cell], distance(cell, home))))

@@ -11,6 +11,10 @@ pub type Village { pub readonly beach: Beach, pub readonly crabs: List<Crab> }
   claim all_have_shells(@beach, @crabs)
   // No shell has two owners.
   claim none_share(@crabs)
+  // No shell is left empty between turns.
+  claim every cell: Cell {
+    if @beach[cell] is :shell(_) { is_lived_in(cell, @crabs) }
+  }
 
 pub data Occupied { cell: Cell }
 
@@ -22,6 +26,10 @@ spec fn none_share(crabs: [Crab]) -> Bool {
   every a in 0..crabs.size {
     every b in 0..crabs.size { a == b or crabs[a].home != crabs[b].home }
   }
+}
+
+spec fn is_lived_in(cell: Cell, crabs: [Crab]) -> Bool {
+  any crab in crabs { crab.home == cell }
 }
 
 pub fn Village.new() -> Village { Village { beach: bare_beach(), crabs: [] } }
@@ -51,6 +59,16 @@ pub fn Village.place(edit self, cell: Cell, tile: Tile) -> List<Move> {
 
   claim if succeeds and tile is not :shell(_) { result.is_empty() }
   claim if succeeds { have_moved(@crabs, old @crabs, result) }
+  claim if succeeds { have_grown(@crabs, old @crabs, result, @beach) }
+
+  // Each shell brings just one newcomer, who takes the shell that ends the chain.
+  claim if succeeds {
+    @crabs.size == old @crabs.size + if tile is :shell(_) { 1 } else { 0 }
+  }
+
+  claim if succeeds and tile is :shell(size) {
+    @crabs[old @crabs.size].shell() == left_vacant(old @crabs, Shell { cell, size }, result)
+  }
 
   // Whatever the rules say, nobody may be driven off the beach or end up in a smaller shell.
   claim @crabs.size >= old @crabs.size
@@ -80,6 +98,20 @@ pub spec fn have_moved(after: [Crab], before: [Crab], moves: [Move]) -> Bool {
     }
 }
 
+// A crab that has just moved or come ashore starts from no squeeze, and any other keeps what it
+// had.
+spec fn squeeze_kept(id: Int, before: [Crab], moves: [Move]) -> Int {
+  if not 0 <= id < before.size or any move in moves { move.crab == id } { return 0 }
+  before[id].squeeze
+}
+
+// Every crab has grown by what its home now gives it, up to a squeeze of 6.
+pub spec fn have_grown(after: [Crab], before: [Crab], moves: [Move], beach: Beach) -> Bool {
+  every id, crab in after {
+    crab.squeeze == min(squeeze_kept(id, before, moves) + growth(beach, crab.home), 6)
+  }
+}
+
 // Makes the moves. The shell that nobody can use then goes to a newcomer from the sea.
 fn rehouse(edit crabs: List<Crab>, beach: Beach, first: Shell, moves: [Move]) {
   proved require all_have_shells(beach, crabs) and none_share(crabs)
@@ -89,12 +121,24 @@ fn rehouse(edit crabs: List<Crab>, beach: Beach, first: Shell, moves: [Move]) {
   proved require nobody_moves_twice(moves)
   claim all_have_shells(beach, crabs) and none_share(crabs)
   claim have_moved(crabs, old crabs, moves)
+  claim every id, crab in crabs { crab.squeeze == squeeze_kept(id, old crabs, moves) }
+  claim crabs.size == old crabs.size + 1
+  claim crabs[old crabs.size].shell() == left_vacant(old crabs, first, moves)
+  claim every cell: Cell {
+    if cell == first.cell or is_lived_in(cell, old crabs) { is_lived_in(cell, crabs) }
+  }
 
   spec before = crabs
   var vacant = first
   for done, move in moves {
     invariant crabs.size == before.size and have_moved(crabs, before, moves[..done])
     invariant vacant == left_vacant(before, first, moves[..done])
+    invariant every id, crab in crabs { crab.squeeze == squeeze_kept(id, before, moves[..done]) }
+    invariant every cell: Cell {
+      if cell == first.cell or is_lived_in(cell, before) {
+        cell == vacant.cell or is_lived_in(cell, crabs)
+      }
+    }
 
     // The next shell really is empty, which is why no move gives it a second owner.
     invariant every crab in crabs { crab.home != vacant.cell }
@@ -109,6 +153,9 @@ fn rehouse(edit crabs: List<Crab>, beach: Beach, first: Shell, moves: [Move]) {
 fn grow(edit crabs: List<Crab>, beach: Beach) {
   claim crabs.size == old crabs.size
   claim every id, crab in old crabs { crabs[id].shell() == crab.shell() }
+  claim every id, crab in old crabs {
+    crabs[id].squeeze == min(crab.squeeze + growth(beach, crab.home), tightest_squeeze)
+  }
 
   for edit crab in crabs {
     crab.squeeze = min(crab.squeeze + growth(beach, crab.home), tightest_squeeze)
