@@ -21,7 +21,14 @@ pub fn distance(a: Cell, b: Cell) -> Int {
   down + max(0, (across - down) / 2)
 }
 
-pub fn touches(a: Cell, b: Cell) -> Bool { distance(a, b) == 1 }
+pub fn touches(a: Cell, b: Cell) -> Bool {
+  // Cells touch if they're side by side, or half a cell apart in neighboring rows.
+  spec down = (row(a) - row(b)).abs()
+  spec across = (column(a) - column(b)).abs()
+  claim result == ((down == 0 and across == 2) or (down == 1 and across == 1))
+
+  distance(a, b) == 1
+}
 
 pub fn neighbors(cell: Cell) -> List<Cell> { cells.filter(other => touches(cell, other)) }
 

@@ -30,6 +30,12 @@ pub spec fn steps_along(beach: Beach, vacancy: Cell, trail: [Cell]) -> Int {
   trail.sum(cell => toll(beach, vacancy, cell))
 }
 
+// Besides the vacancy, a crab may cross one cell of bare sand, any lanes, and nothing else.
+pub spec fn is_walkable(beach: Beach, vacancy: Cell, trail: [Cell]) -> Bool {
+  (every cell in trail { cell == vacancy or beach[cell] is :sand | :lane })
+    and trail.count(cell => cell == vacancy or beach[cell] == :sand) <= 2
+}
+
 spec fn is_real(walk: Walk, beach: Beach, vacancy: Cell, end: Cell) -> Bool {
   leads(walk.trail, vacancy, end) and walk.steps == steps_along(beach, vacancy, walk.trail)
 }
@@ -95,6 +101,12 @@ fn find_shortcut(walks: [Walk], beach: Beach, vacancy: Cell) -> (Cell, Cell)? {
 
 pub fn can_reach(beach: Beach, home: Cell, vacancy: Cell) -> Bool {
   walks_from(beach, vacancy)[home].steps <= walking_distance
+}
+
+// The tolls and the walking distance add up to the rule that players are told.
+pub proof fn short_means_walkable(beach: Beach, vacancy: Cell, trail: [Cell]) {
+  claim (steps_along(beach, vacancy, trail) <= walking_distance)
+    == is_walkable(beach, vacancy, trail)
 }
 
 // No crab is overlooked, however winding its way is.
