@@ -1,9 +1,9 @@
 // A game: the village, the pieces that are dealt, and the score.
 import json { Json }
 import ./beach { Tile }
-import ./chain { Move, Shell, is_chain }
+import ./chain { Move, Shell, is_chain, left_vacant }
 import ./grid { Cell }
-import ./village { Village, have_moved }
+import ./village { Village, have_grown, have_moved }
 
 const hand_size = 4
 
@@ -19,6 +19,23 @@ pub fn Turn.relief(self) -> Int { @moves.sum(move => Int(@before.crabs[move.crab
 
 pub fn Turn.joy(self) -> Int { @moves.size * @relief() }
 
+// The piece is set down, a shell starts its chain and brings a newcomer, and then everyone grows.
+spec fn follows_the_rules(turn: Turn) -> Bool {
+  (before, after, cell) = (turn.before, turn.after, turn.play.cell)
+  after.beach[cell] == turn.tile
+    and (every other: Cell { other == cell or after.beach[other] == before.beach[other] })
+    and have_moved(after.crabs, before.crabs, turn.moves)
+    and have_grown(after.crabs, before.crabs, turn.moves, after.beach)
+    and if turn.tile is :shell(size) {
+      is_chain(turn.moves, after.beach, before.crabs, Shell { cell, size })
+        and after.crabs.size == before.crabs.size + 1
+        and after.crabs[before.crabs.size].shell()
+          == left_vacant(before.crabs, Shell { cell, size }, turn.moves)
+    } else {
+      turn.moves.is_empty() and after.crabs.size == before.crabs.size
+    }
+}
+
 pub type Game {
   pub readonly village: Village,
   pub readonly hand: List<Tile>,
@@ -28,9 +45,17 @@ pub type Game {
   pub readonly longest_chain: Size = 0,
   pub readonly joy: Int = 0,
 }
+  // The longest chain is one that was really played.
+  claim every turn in @turns { turn.moves.size <= @longest_chain }
+  claim @longest_chain == 0 or any turn in @turns { turn.moves.size == @longest_chain }
+  // Nobody is left with a turn and no piece, or short of a piece that the deck could supply.
+  claim @turns_left <= @hand.size + @deck.size
+  claim @hand.size == 4 or (@hand.size < 4 and @deck.is_empty())
 
 pub fn Game.new(take village: Village, pieces: [Tile], turns: Size) -> Game {
   require turns <= pieces.size
+  claim result.hand + result.deck == pieces and result.turns_left == turns
+  claim result.turns.is_empty() and result.longest_chain == 0 and result.joy == 0
 
   held = min(hand_size, pieces.size)
   Game { village, hand: pieces[..held], deck: pieces[held..], turns_left: turns }
@@ -45,13 +70,14 @@ pub fn Game.forecast(self, play: Play) -> Turn? {
   claim (result is none)
     == (@is_over() or play.card >= @hand.size or not @village.is_open(play.cell))
   claim if result is some(turn) {
-    turn.after.beach[play.cell] == @hand[play.card]
-      and have_moved(turn.after.crabs, @village.crabs, turn.moves)
+    turn.play == play
+      and turn.tile == @hand[play.card]
+      and identical(turn.before, @village)
+      and follows_the_rules(turn)
   }
 
-  claim if result is some(turn) and @hand[play.card] is :shell(size) {
-    is_chain(turn.moves, turn.after.beach, @village.crabs, Shell { cell: play.cell, size })
-  }
+  claim terminates
+  claim never panics
 
   if @is_over() { return none }
   tile = try @hand.get(play.card)
@@ -67,6 +93,21 @@ pub fn Game.play(edit self, play: Play) -> Turn? {
     identical(@village, turn.after)
       and @turns_left == old @turns_left - 1
       and @longest_chain == max(old @longest_chain, turn.moves.size)
+      and identical(@turns, old @turns + [turn])
+  }
+
+  // A chain earns its length times the squeeze that its crabs had before they moved.
+  claim if result is some(turn) {
+    @joy
+      == old @joy
+        + turn.moves.size * turn.moves.sum(move => Int((old @village).crabs[move.crab].squeeze))
+  }
+
+  // The top of the deck takes the played piece's place, and the other pieces keep their order.
+  spec drawn = min(1, old @deck.size)
+  claim if result is not none {
+    @hand == (old @hand)[..play.card] + (old @deck)[..drawn] + (old @hand)[play.card + 1..]
+      and @deck == (old @deck)[drawn..]
   }
 
   turn = try @forecast(play)
