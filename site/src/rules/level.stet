@@ -3,6 +3,7 @@ import json { Json }
 import time
 import ./day
 import ./game { Game, Play }
+import ./history
 import ./puzzles { Puzzle, puzzles }
 
 pub const puzzle_count = puzzles.size
@@ -38,17 +39,13 @@ pub fn Level.stars(self, longest_chain: Size) -> Size {
   @goals().count(goal => longest_chain >= goal)
 }
 
-// A game is saved as its plays, so a damaged save can't make a village that breaks the rules. It
-// just stops at the first play that isn't allowed.
-pub fn Level.replay(self, plays: [Play]) -> Game {
-  var game = match self {
+fn Level.start(self) -> Game {
+  match self {
     :beach(number) => day.deal(number)
     :puzzle(number) => puzzle(number).start()
   }
-
-  for play in plays {
-    if game.play(play) is none { break }
-  }
-
-  game
 }
+
+pub fn Level.replay(self, plays: [Play]) -> Game { history.replay(@start(), plays) }
+
+pub fn Level.undo(self, game: Game) -> Game? { history.undo(@start(), game.plays()) }

@@ -49,8 +49,7 @@ pub fn make(play: Play) -> Turn? {
 }
 
 pub fn undo() {
-  var kept = @current.plays()
-  if kept.pop() is not none { save(@open_level.replay(kept)) }
+  if @open_level.undo(@current) is some(earlier) { save(earlier) }
 }
 
 pub fn start_over() { save(@open_level.replay([])) }

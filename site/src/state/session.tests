@@ -1,0 +1,89 @@
+import json
+import random
+import test_tabs { BrowserTab, css }
+import ../helpers { held, on_cell, open_muted, pieces, play_at, score }
+import ../rules/day
+import ../rules/grid { cells }
+import ../words { crab_name, tile_name }
+
+with test_tabs
+
+fn expect_to_show(tab: BrowserTab, game: Game) {
+  expect score(tab) == "{game.longest_chain} {game.joy.with_commas()} {game.turns_left}"
+  expect pieces(tab) == game.hand.map(tile_name).join(", ")
+  expect tab.count(css(".board .crab")) == game.village.crabs.size
+  for id, crab in game.village.crabs {
+    expect on_cell(tab, crab.home) == "{crab_name(id)}, size {crab.size}, squeeze {crab.squeeze}"
+  }
+}
+
+fn make_on_page(tab: BrowserTab, play: Play) {
+  tab.click(css(".piece:nth-child({play.card + 1})"))
+  play_at(tab, play.cell)
+}
+
+fn open_cells(game: Game) -> List<Int> { cells.filter(cell => game.village.is_open(cell)) }
+
+test "a whole day is undone one turn at a time, and each piece goes back into the hand" {
+  set_time_limit(120s)
+  tab = open_muted("/?beach=1")
+  var game = day.deal(1), earlier = List<(Game, Play)>()
+  for turn in 0..24 {
+    play = Play { card: turn % 4, cell: open_cells(game)[turn / 2] }
+    earlier.push((game, play))
+    _ = game.play(play)
+    make_on_page(tab, play)
+  }
+
+  for (before, play) in reverse earlier {
+    if before.turns_left == 1 {
+      tab.click("Undo the last turn")
+    } else if before.turns_left % 2 == 0 {
+      tab.click("Undo")
+    } else {
+      tab.press("u")
+    }
+
+    expect_to_show(tab, before)
+    expect held(tab) == tile_name(before.hand[play.card])
+  }
+
+  tab.press("u")
+  expect_to_show(tab, day.deal(1))
+}
+
+// The model is a pile of games, with the latest on top. It's never saved or replayed.
+test "two tabs that play, undo, reload and start over agree with a pile of games" {
+  set_time_limit(120s)
+  number = each(7, 20270108)
+  tabs = [open_muted("/?beach={number}"), open_muted("/?beach={number}")]
+  var rng = random.new(number), pile: List<Game> = [day.deal(number)]
+  var best_chain = 0, best_joy = 0
+  for step in 0..30 {
+    tab = tabs[rng.below(2)]
+    var game = copy pile[pile.size - 1]
+    if step == 20 {
+      tab.click("Start over")
+      tab.click("Clear the beach")
+      pile.truncate(1)
+    } else if step % 7 == 6 {
+      tab.reload()
+    } else if pile.size > 2 and rng.below(3) == 0 {
+      tab.click("Undo")
+      _ = pile.pop()
+    } else {
+      open = open_cells(game)
+      play = Play { card: rng.below(4), cell: open[rng.below(open.size)] }
+      make_on_page(tab, play)
+      _ = game.play(play)
+      best_chain = max(best_chain, game.longest_chain)
+      best_joy = max(best_joy, game.joy)
+      pile.push(game)
+    }
+
+    for either in tabs { expect_to_show(either, pile[pile.size - 1]) }
+  }
+
+  visit = json.decode<Logbook>(tabs[0].stored(:local, "logbook") else "").visits[0]
+  expect (visit.best_chain, visit.best_joy) == (best_chain, best_joy) and best_chain > 0
+}
