@@ -1,12 +1,15 @@
 import json
 import random
-import test_tabs { BrowserTab, css }
+import test_tabs { BrowserTab, css, open_blank_tab }
 import ../helpers { held, on_cell, open_muted, pieces, play_at, score }
 import ../rules/day
 import ../rules/grid { cells }
 import ../words { crab_name, tile_name }
 
 with test_tabs
+
+// This is just as the first published version saved it.
+const first_logbook: Str = embed "golden/first_logbook.json"
 
 fn expect_to_show(tab: BrowserTab, game: Game) {
   expect score(tab) == "{game.longest_chain} {game.joy.with_commas()} {game.turns_left}"
@@ -86,4 +89,27 @@ test "two tabs that play, undo, reload and start over agree with a pile of games
 
   visit = json.decode<Logbook>(tabs[0].stored(:local, "logbook") else "").visits[0]
   expect (visit.best_chain, visit.best_joy) == (best_chain, best_joy) and best_chain > 0
+}
+
+test "games that were saved by the first version come back as they ended" {
+  tab = open_muted("/?beach=20270108")
+  tab.store(:local, "logbook", first_logbook)
+  tab.reload()
+  expect score(tab) == "7 1,453 0" and on_cell(tab, 31) == "Claude, size 12, squeeze 6"
+  tab.visit("/?puzzle=3")
+  expect score(tab) == "5 105 0" and tab.is_visible("Solved!")
+}
+
+test "a link gives a friend the very beach that it names" {
+  number = each(0, 999_999, 20270108, 4_294_967_295)
+  expect_to_show(open_muted("/?beach={number}"), day.deal(number))
+}
+
+test "today's beach goes by the date where the player is" {
+  // The tests' clock starts just after 09:00 UTC on March 1.
+  (zone, number) = each(("Pacific/Honolulu", 20270228), ("Asia/Tokyo", 20270301))
+  tab = open_blank_tab()
+  tab.set_time_zone(zone)
+  tab.visit("/")
+  expect_to_show(tab, day.deal(number))
 }
