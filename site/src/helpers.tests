@@ -1,9 +1,25 @@
+import json
 import test_tabs { BrowserTab, css, open_tab }
+import ./rules/game { Game }
+import ./rules/level { Level }
+import ./rules/logbook { Logbook }
 
 // Sound would move a test from the simulated browser to Chromium, which is much slower.
 pub fn open_muted(address: Str) -> BrowserTab {
   tab = open_tab(address)
   tab.store(:local, "muted", "true")
+  tab
+}
+
+// Opens a game that has already been played this far.
+pub fn open_saved(level: Level, game: Game) -> BrowserTab {
+  tab = open_muted(match level {
+    :beach(number) => "/?beach={number}"
+    :puzzle(number) => "/?puzzle={number}"
+  })
+  var logbook = Logbook {}
+  logbook.record(level, game)
+  tab.store(:local, "logbook", json.encode(logbook))
   tab
 }
 

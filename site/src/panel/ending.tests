@@ -1,8 +1,9 @@
 import test_tabs { css }
-import ../helpers { open_muted, play_at, score }
+import ../helpers { open_muted, open_saved, pieces, play_at, score }
 import ../rules/day
 import ../rules/game { Play }
 import ../rules/grid { cells }
+import ../rules/level { Level }
 
 with test_tabs
 
@@ -76,4 +77,54 @@ test "a whole day ends with its totals, a chart of its chains, and a result to s
   copied = tab.copied() else ""
   expect copied.starts_with("🦀 ★☆☆ A chain of 6, and {joy.with_commas()} joy.")
   expect copied.ends_with("/?beach=1")
+}
+
+// A whole day in which each turn starts the longest chain that it can.
+fn play_greedily(number: u32) -> Game {
+  var game = day.deal(number)
+  while not game.is_over() {
+    plays = cells.flat_map(cell => List.filled_by(4, card => Play { card, cell }))
+    options = plays.filter_map(play => game.forecast(play))
+    best = options.max_by(turn => turn.moves.size) else panic("nowhere to play")
+    _ = game.play(best.play)
+  }
+
+  game
+}
+
+test "chains of 6, 8 and 10 each earn a star, and those just short of them don't" {
+  set_time_limit(120s)
+  (number, longest, won, heading) = each(
+    (35, 5, 0, "A quiet day on the sand"),
+    (4, 6, 1, "A street on the move"),
+    (1, 7, 1, "A street on the move"),
+    (0, 8, 2, "The talk of the tide pools"),
+    (6, 9, 2, "The talk of the tide pools"),
+    (2, 10, 3, "A shuffle for the ages"),
+  )
+  tab = open_saved(:beach(u32(number)), play_greedily(u32(number)))
+  goals: List<Text> = ["Chain of 6", "Chain of 8", "Chain of 10"]
+  expect tab.texts(css(".longest")) == ["{longest}"] and tab.texts(css(".ending h3")) == [heading]
+  expect tab.texts(css(".goals .met")) == goals[..won].map(goal => "{goal} , done")
+  expect tab.texts(css(".goals li:not(.met)")) == goals[won..]
+  tab.click("Copy result")
+  expect (tab.copied() else "").starts_with("🦀 {"★".repeat(won)}{"☆".repeat(3 - won)} A chain")
+}
+
+test "a finished day can be played again with the same pieces, or left for a new beach" {
+  tab = open_saved(:beach(1), play_greedily(1))
+  tab.click("Try a new beach")
+  expect score(tab) == "0 0 24" and tab.address() != "/?beach=1"
+  tab.back()
+  tab.click("Play again")
+  tab.click("Clear the beach")
+  expect score(tab) == "0 0 24" and pieces(tab) == "Top shell 5, Top shell 6, Whelk 7, Top shell 4"
+}
+
+test "the last puzzle leads to today's beach" {
+  plays = [Play { card: 0, cell: 20 }, Play { card: 0, cell: 28 }, Play { card: 0, cell: 49 }]
+  tab = open_saved(:puzzle(8), Level.puzzle(8).replay(plays))
+  expect tab.is_visible("One shell gave 11 crabs a bigger home.")
+  tab.click("Go to today's beach")
+  expect tab.address() == "/?beach=20270301"
 }

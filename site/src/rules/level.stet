@@ -36,6 +36,19 @@ pub fn Level.goals(self) -> List<Size> {
 }
 
 pub fn Level.stars(self, longest_chain: Size) -> Size {
+  claim if self is :beach(_) {
+    result == match longest_chain {
+      0..=5 => 0
+      6 | 7 => 1
+      8 | 9 => 2
+      else => 3
+    }
+  }
+
+  claim if self is :puzzle(number) {
+    result == if longest_chain >= puzzle(number).goal { 1 } else { 0 }
+  }
+
   @goals().count(goal => longest_chain >= goal)
 }
 

@@ -16,6 +16,14 @@ pub fn Logbook.visit(self, level: Level) -> Visit {
 
 // The records stand even if the turns that set them are undone.
 pub fn Logbook.record(edit self, level: Level, game: Game) {
+  claim @visit(level).plays == game.plays() and @visits[0].level == level
+  claim @visit(level).best_chain == max(old @visit(level).best_chain, game.longest_chain)
+  claim @visit(level).best_joy == max(old @visit(level).best_joy, game.joy)
+
+  // Playing one level never costs anyone their game or their records on another.
+  claim every other: Level { other == level or @visit(other) == old @visit(other) }
+  claim @visits[1..] == (old @visits).filter(visit => visit.level != level)
+
   earlier = @visit(level)
   @visits.retain(visit => visit.level != level)
   @visits.insert(0, Visit {
