@@ -1,6 +1,8 @@
 import json
 import test_tabs { BrowserTab, css, open_tab }
+import ./board/geometry { center }
 import ./rules/game { Game }
+import ./rules/grid { Cell }
 import ./rules/level { Level }
 import ./rules/logbook { Logbook }
 
@@ -17,6 +19,7 @@ pub fn open_saved(level: Level, game: Game) -> BrowserTab {
     :beach(number) => "/?beach={number}"
     :puzzle(number) => "/?puzzle={number}"
   })
+
   var logbook = Logbook {}
   logbook.record(level, game)
   tab.store(:local, "logbook", json.encode(logbook))
@@ -37,6 +40,10 @@ pub fn score(tab: BrowserTab) -> Text { tab.texts(css(".scoreboard dd")).join(" 
 pub fn pieces(tab: BrowserTab) -> Text { tab.texts(css(".piece span")).join(", ") }
 
 pub fn held(tab: BrowserTab) -> Text { tab.texts(css(".piece[aria-pressed=true] span")).join(", ") }
+
+pub fn red_dots(tab: BrowserTab, home: Cell) -> Int {
+  tab.count(css(".crab[transform='{center(home).translate()}'] .pip.filled"))
+}
 
 // What a screen reader is told is on a cell.
 pub fn on_cell(tab: BrowserTab, cell: Int) -> Text {

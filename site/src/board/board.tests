@@ -1,12 +1,8 @@
-import test_tabs { BrowserTab, css }
-import ../helpers { open_muted, play_at }
+import test_tabs { css }
+import ../helpers { open_muted, play_at, red_dots }
 import ../rules/grid { Cell }
 
 with test_tabs
-
-fn red_dots(tab: BrowserTab, home: Cell) -> Int {
-  tab.count(css(".crab[transform='{center(home).translate()}'] .pip.filled"))
-}
 
 test "each crab's dots show its squeeze, and those beside weed fill faster" {
   tab = open_muted("/?puzzle=5")

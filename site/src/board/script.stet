@@ -2,6 +2,7 @@
 import ../rules/chain { Crab, CrabId, Move }
 import ../rules/game { Turn }
 import ../rules/grid { Cell, row }
+import ../rules/village { have_moved }
 import ../words { crab_name }
 import ./geometry { Point, board_width, center, route }
 
@@ -26,11 +27,30 @@ pub data Scene {
   pause: Duration = 0s,
 }
 
+// Each crab that has moved by now has its new home and size, and the others have their old ones.
+spec fn is_in_step(scene: Scene, turn: Turn) -> Bool {
+  scene.links.size <= turn.moves.size
+    and have_moved(scene.crabs, turn.before.crabs, turn.moves[..scene.links.size])
+}
+
 pub fn script(turn: Turn) -> List<Scene> {
+  claim every scene in result { is_in_step(scene, turn) }
+
+  // The show ends with every crab, even the newcomer, in the shell that the rules gave it.
+  claim if turn.tile is :shell(_) {
+    result.last() is some(last)
+      and last.crabs.size == turn.after.crabs.size
+      and every id, crab in turn.after.crabs { last.crabs[id].shell() == crab.shell() }
+  }
+
   if turn.tile is not :shell(_) { return [] }
   var scenes = List<Scene>()
   var stage = Scene { crabs: turn.before.crabs, vacancy: turn.play.cell }
-  for move in turn.moves {
+  for done, move in turn.moves {
+    invariant stage.links.size == done and stage.crabs.size == turn.before.crabs.size
+    invariant is_in_step(stage, turn)
+    invariant every scene in scenes { is_in_step(scene, turn) }
+
     scenes.append(
       if move.line.size == 1 { [walk_in(stage, turn, move)] } else { line_up(stage, turn, move) }
     )

@@ -12,7 +12,14 @@ pub data Play { card: Size, cell: Cell }
 pub Play is Json
 
 // All that a play did, or would do.
-pub data Turn { play: Play, tile: Tile, before: Village, after: Village, moves: List<Move> }
+pub type Turn {
+  pub readonly play: Play,
+  pub readonly tile: Tile,
+  pub readonly before: Village,
+  pub readonly after: Village,
+  pub readonly moves: List<Move>,
+}
+  claim follows_the_rules(self)
 
 // How much squeeze the chain relieves.
 pub fn Turn.relief(self) -> Int { @moves.sum(move => Int(@before.crabs[move.crab].squeeze)) }
@@ -70,10 +77,7 @@ pub fn Game.forecast(self, play: Play) -> Turn? {
   claim (result is none)
     == (@is_over() or play.card >= @hand.size or not @village.is_open(play.cell))
   claim if result is some(turn) {
-    turn.play == play
-      and turn.tile == @hand[play.card]
-      and identical(turn.before, @village)
-      and follows_the_rules(turn)
+    turn.play == play and turn.tile == @hand[play.card] and identical(turn.before, @village)
   }
 
   claim terminates

@@ -1,5 +1,5 @@
 import test_tabs { BrowserTab, css, open_tab, wait }
-import ../helpers { click_cell, on_cell, score }
+import ../helpers { click_cell, on_cell, open_muted, red_dots, score }
 
 with test_tabs
 
@@ -26,6 +26,21 @@ test "the crabs line up by size, move one at a time, and are then counted" {
   expect tab.count(css(".crab")) == 10 and tab.count(css(".crab.out")) == 0
   wait(2s)
   expect tab.count(css(".cheer")) == 0
+}
+
+test "a long line is drawn with the biggest on the left, and its winner's dots are cleared" {
+  tab = open_muted("/?puzzle=7")
+  tab.click("Piece 3: Conch 10")
+  click_cell(tab, 40)
+  wait(600ms)
+  expect tab.is_visible("6 crabs line up for size 10.")
+  for (size, x) in [(8, 165), (7, 243), (6, 321), (4, 399), (3, 477), (1, 555)] {
+    expect tab.attribute(css(".crab.out", text: "{size}"), "transform") == "translate({x}.0 566.0)"
+  }
+
+  wait(800ms)
+  expect tab.is_visible("Ida comes ashore for the spare size 1.")
+  expect (red_dots(tab, 40), red_dots(tab, 36)) == (0, 4)
 }
 
 test "Skip, or a click on the beach, ends the show without playing a piece" {
