@@ -1,5 +1,5 @@
 import test_tabs { css }
-import ./helpers { held, on_cell, open_muted, score }
+import ./helpers { held, on_cell, open_muted, play_at, score }
 
 with test_tabs
 
@@ -23,4 +23,35 @@ test "the key for a piece that isn't there changes nothing" {
   tab.press("2")
   tab.press("4")
   expect held(tab) == "Top shell 4"
+}
+
+test "each number takes its own piece, and each arrow goes its own way" {
+  tab = open_muted("/?beach=1")
+  for (key, piece) in [("4", "Top shell 4"), ("2", "Top shell 6"), ("1", "Top shell 5")] {
+    tab.press(key)
+    expect held(tab) == piece
+  }
+
+  for (key, cell) in [("up", 18), ("left", 17), ("down", 24), ("right", 25)] {
+    tab.press(key)
+    expect tab.is_focused(css("#cell-{cell}"))
+  }
+}
+
+test "keys don't reach the game behind a dialog" {
+  tab = open_muted("/?beach=1")
+  play_at(tab, 26)
+  tab.click(each("How to play", "Start over"))
+  tab.press("u")
+  tab.press("3")
+  tab.press("escape")
+  expect tab.count(css("dialog[open]")) == 0 and score(tab) == "4 64 23" and held(tab) == "Lane"
+}
+
+test "the end of a game is announced, and then the beach takes no more pieces" {
+  tab = open_muted("/?puzzle=1")
+  play_at(tab, 16)
+  expect tab.texts(css(".announcer")) == ["Turn 1: a chain of 4. The game is over."]
+  play_at(tab, 0)
+  expect on_cell(tab, 0) == "Open sand" and tab.count(css(".cell.open")) == 0
 }

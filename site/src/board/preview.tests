@@ -42,6 +42,24 @@ test "weed shows whom it would feed" {
   expect green_cells(tab) == [25, 26, 32, 34, 40, 41]
 }
 
+test "a pool shows that it feeds less, but two cells away" {
+  tab = open_tab("/?puzzle=4")
+  tab.hover(css("#cell-18"))
+  expect tab.texts(css(".meal")) == ["+1", "+1", "+1", "+1", "+1"]
+  expect tab.is_visible("Here: food for 5 crabs") and green_cells(tab).size == 18
+}
+
+test "the preview is of the piece in hand, on the cell that's pointed at" {
+  tab = open_tab("/?puzzle=2")
+  tab.hover(css("#cell-22"))
+  expect tab.texts(css(".ghost-piece")) == ["7"] and tab.is_visible("Here: a chain of 2")
+  expect tab.attribute(css(".ghost-piece > g"), "transform") == "translate(60.0 328.0)"
+  expect green_cells(tab) == [7, 8, 15, 16, 22, 23, 30, 31, 37, 38]
+  tab.click("Piece 2: Top shell 4")
+  tab.hover(css("#cell-22"))
+  expect tab.texts(css(".ghost-piece")) == ["4"] and tab.is_visible("Here: no chain")
+}
+
 test "pointing at a crab shows its growth, and how far it can walk" {
   tab = open_tab("/?beach=1")
   tab.hover(css("#cell-3"))

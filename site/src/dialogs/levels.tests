@@ -1,6 +1,6 @@
 import test_tabs { css, open_tab, wait }
 import time
-import ../helpers { held, play_at, score }
+import ../helpers { held, open_muted, play_at, score }
 
 with test_tabs
 
@@ -46,4 +46,18 @@ test "a day's beach is named for its date" {
   expect level.beach_on(time.Date { year: 2027, month: 1, day: 8 }) == :beach(20270108)
   expect open_tab("/?beach=20270108").is_visible("January 8, 2027")
   expect open_tab("/?beach=20271308").is_visible("Beach 20271308")
+}
+
+test "records and a solved puzzle stand after an undo, and the latest beach is listed first" {
+  tab = open_muted("/?puzzle=1")
+  play_at(tab, 16)
+  tab.click("Undo the last turn")
+  tab.visit("/?beach=1")
+  play_at(tab, 26)
+  tab.click("Undo")
+  tab.visit("/?beach=20270108")
+  play_at(tab, 51)
+  tab.click("Beaches and puzzles")
+  expect tab.texts(css(".solved b")) == ["1. Moving day"]
+  expect tab.texts(css("tbody tr")) == ["January 8, 2027 1 1 1", "Beach 1 4 64 0"]
 }
