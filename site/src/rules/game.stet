@@ -124,10 +124,27 @@ pub fn Game.play(edit self, play: Play) -> Turn? {
   turn
 }
 
+spec fn Game.chain_from(self, card: Size, cell: Cell) -> Int {
+  @forecast(Play { card, cell })?.moves.size else 0
+}
+
 // Where a piece would start the longest chain, if it would start one anywhere. Of cells that are
 // as good, the nearest to the first mover is the easiest to understand.
 pub fn Game.best_cell(self, card: Size) -> Cell? {
+  claim if result is some(best) { @chain_from(card, best) > 0 }
+  claim every cell: Cell {
+    @chain_from(card, cell) <= if result is some(best) { @chain_from(card, best) } else { 0 }
+  }
+
   options = grid.cells.filter_map(cell => @forecast(Play { card, cell }))
+  prove every cell: Cell { grid.cells[cell] == cell }
+  prove every cell: Cell {
+    if @forecast(Play { card, cell }) is some(turn) {
+      any option in options { identical(option, turn) }
+    }
+  }
+
+  prove every turn in options { @chain_from(card, turn.play.cell) == turn.moves.size }
   best = try options.filter(turn => not turn.moves.is_empty()).max_by(turn => {
     first_mover = turn.before.crabs[turn.moves[0].crab]
     (turn.moves.size, -grid.distance(first_mover.home, turn.play.cell))
