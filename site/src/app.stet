@@ -18,6 +18,9 @@ import ./state/session
 import ./state/sound
 import ./words { level_title }
 
+// Starting over can't be undone, so no button or key may clear a beach without asking.
+claim before session.start_over(cleared) { dialog.confirm returned true or cleared is :puzzle(_) }
+
 type Dialog = levels | help
 
 var open_dialog: Dialog? = none

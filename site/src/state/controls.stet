@@ -57,7 +57,8 @@ pub fn undo() {
 pub action start_over() {
   skip if running
 
-  if session.open_level is :beach(_) {
+  cleared = copy session.open_level
+  if cleared is :beach(_) {
     detail = "You'll be dealt the same pieces, and your best chain and joy are kept."
     if not await dialog.confirm(
       "Start this beach over?",
@@ -69,7 +70,7 @@ pub action start_over() {
   }
 
   @chosen_card = 0
-  session.start_over()
+  session.start_over(cleared)
 }
 
 task start_each_level_afresh {

@@ -44,17 +44,14 @@ fn level_in_address() -> Level? {
 pub fn make(play: Play) -> Turn? {
   var next = copy @current
   turn = try next.play(play)
-  save(next)
+  save(@open_level, next)
   turn
 }
 
 pub fn undo() {
-  if @open_level.undo(@current) is some(earlier) { save(earlier) }
+  if @open_level.undo(@current) is some(earlier) { save(@open_level, earlier) }
 }
 
-pub fn start_over() { save(@open_level.replay([])) }
+pub fn start_over(cleared: Level) { save(cleared, cleared.replay([])) }
 
-fn save(next: Game) {
-  played = @open_level
-  @saved.change(it => it.record(played, next))
-}
+fn save(played: Level, next: Game) { @saved.change(it => it.record(played, next)) }
