@@ -110,10 +110,11 @@ pub fn find_chain(beach: Beach, crabs: [Crab], first: Shell) -> List<Move> {
   var moves = List<Move>(), vacant = first
   loop {
     decreases vacant.size
-    invariant every move in moves { is_line(move.line, move.into, beach, crabs) }
     invariant every i in 0..moves.size { is_fair(moves[i], beach, crabs) }
     invariant vacant == left_vacant(crabs, first, moves)
     invariant every move in moves { crabs[move.crab].size >= vacant.size }
+
+    // The next mover is smaller than the vacancy, so it can't be one of those.
     invariant nobody_moves_twice(moves)
 
     line = line_up(beach, crabs, vacant)

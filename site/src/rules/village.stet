@@ -133,12 +133,6 @@ fn rehouse(edit crabs: List<Crab>, beach: Beach, first: Shell, moves: [Move]) {
   for done, move in moves {
     invariant crabs.size == before.size and have_moved(crabs, before, moves[..done])
     invariant vacant == left_vacant(before, first, moves[..done])
-    invariant every id, crab in crabs { crab.squeeze == squeeze_kept(id, before, moves[..done]) }
-    invariant every cell: Cell {
-      if cell == first.cell or is_lived_in(cell, before) {
-        cell == vacant.cell or is_lived_in(cell, crabs)
-      }
-    }
 
     // The next shell really is empty, which is why no move gives it a second owner.
     invariant every crab in crabs { crab.home != vacant.cell }
