@@ -35,10 +35,27 @@ test "an arrow goes from the crab to the shell, by the way that it walks" {
   expect tab.is_visible("Here: no chain") and tab.count(css(".arrow")) == 0
 }
 
+test "each move of a chain has an arrow into the shell that it takes" {
+  tab = open_tab("/?puzzle=1")
+  tab.hover(css("#cell-16"))
+  for shaft in [
+    "M278.0 241.0L242.0 241.0",
+    "M344.1 300.3L325.9 268.7",
+    "M428.0 328.0L392.0 328.0",
+    "M494.1 268.7L475.9 300.3",
+  ] {
+    expect tab.count(css(".shaft[d='{shaft}']")) == 1
+  }
+}
+
 test "weed shows whom it would feed" {
   tab = open_tab("/?puzzle=5")
   tab.hover(css("#cell-33"))
   expect tab.texts(css(".meal")) == ["+2", "+2"] and tab.is_visible("Here: food for 2 crabs")
+  for crab in ["360.0 328.0", "460.0 328.0"] {
+    expect tab.count(css(".meal[transform^='translate({crab})']")) == 1
+  }
+
   expect green_cells(tab) == [25, 26, 32, 34, 40, 41]
 }
 

@@ -21,6 +21,7 @@ test "the crabs line up by size, move one at a time, and are then counted" {
   expect tab.is_visible("Fig comes ashore for the spare size 1.")
   expect tab.attribute(css(".vacant"), "id") == "cell-30"
   expect tab.texts(css(".move-number")) == ["1", "2", "3", "4"]
+  expect tab.attribute(css(".move-number", text: "3"), "transform") == "translate(260.0 328.0)"
   wait(1s)
   expect tab.texts(css(".cheer text")) == ["A chain of 4!", "+64 joy"] and score(tab) == "4 64 23"
   expect tab.count(css(".crab")) == 10 and tab.count(css(".crab.out")) == 0
@@ -41,6 +42,15 @@ test "a long line is drawn with the biggest on the left, and its winner's dots a
   wait(800ms)
   expect tab.is_visible("Ida comes ashore for the spare size 1.")
   expect (red_dots(tab, 40), red_dots(tab, 36)) == (0, 4)
+}
+
+test "the next piece isn't previewed until the crabs have settled" {
+  tab = open_muted("/?beach=1")
+  click_cell(tab, 26)
+  tab.hover(css("#cell-44"))
+  expect tab.is_visible("Skip") and tab.count(css(".ghost-piece")) == 0
+  wait(6s)
+  expect tab.count(css(".ghost-piece")) == 1
 }
 
 test "Skip, or a click on the beach, ends the show without playing a piece" {

@@ -14,6 +14,10 @@ const first_logbook: Str = embed "golden/first_logbook.json"
 fn expect_to_show(tab: BrowserTab, game: Game) {
   expect score(tab) == "{game.longest_chain} {game.joy.with_commas()} {game.turns_left}"
   expect pieces(tab) == game.hand.map(tile_name).join(", ")
+  for i in 0..min(3, game.turns_left - 1) {
+    expect tab.attribute(css(".coming:nth-child({i + 2})"), "aria-label") == tile_name(game.deck[i])
+  }
+
   expect tab.count(css(".board .crab")) == game.village.crabs.size
   for id, crab in game.village.crabs {
     expect on_cell(tab, crab.home) == "{crab_name(id)}, size {crab.size}, squeeze {crab.squeeze}"
