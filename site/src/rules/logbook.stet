@@ -11,6 +11,13 @@ pub data Logbook { visits: List<Visit> = [] }
 pub Logbook is Json
 
 pub fn Logbook.visit(self, level: Level) -> Visit {
+  claim result.level == level
+  claim if @visits.any(visit => visit.level == level) {
+    @visits.has(result)
+  } else {
+    result.plays.is_empty() and result.best_chain == 0 and result.best_joy == 0
+  }
+
   @visits.first_where(visit => visit.level == level) else Visit { level }
 }
 
