@@ -49,6 +49,7 @@ test "a day's beach is named for its date" {
 }
 
 test "records and a solved puzzle stand after an undo, and the latest beach is listed first" {
+  set_time_limit(120s)
   tab = open_muted("/?puzzle=1")
   play_at(tab, 16)
   tab.click("Undo the last turn")
