@@ -19,3 +19,8 @@ test "a new player is shown a good first move, and no more" {
   play_at(tab, 17)
   expect tab.is_visible("Last turn: a chain of 4") and tab.count(css(".suggestion")) == 0
 }
+
+test "a new player isn't told to spend a puzzle's big shell too soon" {
+  expect open_muted("/?puzzle=1").count(css(".suggestion")) == 1
+  expect open_muted("/?puzzle=2").count(css(".suggestion")) == 0
+}
