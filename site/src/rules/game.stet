@@ -124,7 +124,7 @@ pub fn Game.play(edit self, play: Play) -> Turn? {
   turn
 }
 
-spec fn Game.chain_from(self, card: Size, cell: Cell) -> Int {
+pub spec fn Game.chain_from(self, card: Size, cell: Cell) -> Int {
   @forecast(Play { card, cell })?.moves.size else 0
 }
 

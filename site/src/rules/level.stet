@@ -3,6 +3,7 @@ import json { Json }
 import time
 import ./day
 import ./game { Game, Play }
+import ./grid { Cell }
 import ./history
 import ./puzzles { Puzzle, puzzles }
 
@@ -50,6 +51,23 @@ pub fn Level.stars(self, longest_chain: Size) -> Size {
   }
 
   @goals().count(goal => longest_chain >= goal)
+}
+
+// Where to advise setting a piece down.
+pub fn Level.suggestion(self, game: Game, card: Size) -> Cell? {
+  claim result is none or result == game.best_cell(card)
+  claim if self is :beach(_) { result == game.best_cell(card) }
+
+  // Advice never costs anyone a puzzle, and a piece that can solve one always gets some.
+  claim if self is :puzzle(number) and result is some(cell) {
+    game.chain_from(card, cell) >= puzzle(number).goal
+  }
+
+  claim if self is :puzzle(number) and result is none {
+    every cell: Cell { game.chain_from(card, cell) < max(1, puzzle(number).goal) }
+  }
+
+  game.best_cell(card)
 }
 
 fn Level.start(self) -> Game {

@@ -23,7 +23,7 @@ pub live forecast: Turn? = if @aim is some(cell) and not playback.is_playing {
 
 // Someone who has never played is shown where their first shell would do the most.
 pub live suggestion: Cell? = if session.records.visits.is_empty() {
-  session.current.best_cell(@card)
+  session.open_level.suggestion(session.current, @card)
 } else {
   none
 }
