@@ -53,7 +53,8 @@ pub fn Level.stars(self, longest_chain: Size) -> Size {
   @goals().count(goal => longest_chain >= goal)
 }
 
-// Where to advise setting a piece down.
+// Where to advise setting a piece down. In most puzzles the longest chain on offer is a trap, so
+// it's advised only if it meets the goal.
 pub fn Level.suggestion(self, game: Game, card: Size) -> Cell? {
   claim result is none or result == game.best_cell(card)
   claim if self is :beach(_) { result == game.best_cell(card) }
@@ -67,7 +68,10 @@ pub fn Level.suggestion(self, game: Game, card: Size) -> Cell? {
     every cell: Cell { game.chain_from(card, cell) < max(1, puzzle(number).goal) }
   }
 
-  game.best_cell(card)
+  best = try game.best_cell(card)
+  turn = try game.forecast(Play { card, cell: best })
+  if self is :puzzle(number) and turn.moves.size < puzzle(number).goal { return none }
+  best
 }
 
 fn Level.start(self) -> Game {
