@@ -1,4 +1,4 @@
-import test_tabs { css }
+import test_tabs { BrowserTab, css }
 import ./helpers { held, on_cell, open_muted, play_at, score }
 
 with test_tabs
@@ -54,4 +54,17 @@ test "the end of a game is announced, and then the beach takes no more pieces" {
   expect tab.texts(css(".announcer")) == ["Turn 1: a chain of 4. The game is over."]
   play_at(tab, 0)
   expect on_cell(tab, 0) == "Open sand" and tab.count(css(".cell.open")) == 0
+}
+
+fn hold_down(tab: BrowserTab, key: Str) {
+  tab.key_down(key)
+  for _ in 0..5 { tab.key_repeat(key) }
+  tab.key_up(key)
+}
+
+test "holding U down takes back one turn, and not the whole day" {
+  tab = open_muted("/?beach=1")
+  for cell in [26, 0, 1, 2] { play_at(tab, cell) }
+  hold_down(tab, "u")
+  expect tab.texts(css(".scoreboard dd"))[2] == "21"
 }
