@@ -7,8 +7,8 @@ import ./rules/level { Level }
 import ./rules/logbook { Logbook }
 
 // Sound would move a test from the simulated browser to Chromium, which is much slower.
-pub fn open_muted(address: Str) -> BrowserTab {
-  tab = open_tab(address)
+pub fn open_muted(address: Str, browser: Str = "tab") -> BrowserTab {
+  tab = open_tab(address, browser: browser)
   tab.store(:local, "muted", "true")
   tab
 }

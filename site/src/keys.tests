@@ -1,5 +1,5 @@
 import test_tabs { BrowserTab, css }
-import ./helpers { held, on_cell, open_muted, play_at, score }
+import ./helpers { click_cell, held, on_cell, open_muted, play_at, score }
 
 with test_tabs
 
@@ -67,4 +67,33 @@ test "holding U down takes back one turn, and not the whole day" {
   for cell in [26, 0, 1, 2] { play_at(tab, cell) }
   hold_down(tab, "u")
   expect tab.texts(css(".scoreboard dd"))[2] == "21"
+}
+
+// The crabs are still moving, or else have settled, after two turns.
+fn two_turns_in(browser: Str, is_moving: Bool) -> BrowserTab {
+  tab = open_muted("/?beach=1", browser: browser)
+  play_at(tab, 0)
+  if is_moving { click_cell(tab, 26) } else { play_at(tab, 26) }
+  tab
+}
+
+test "wherever the focus is, holding any key but an arrow does just what one press does" {
+  set_time_limit(120s)
+  keys = commands.map(command => "{command.keys}") + ["enter", "space"]
+  key = keys[each(0..keys.size)]
+  focused = each("Row 4, cell 2: Open sand", "Undo")
+  is_moving = each(true, false)
+  (pressed, held_down) = (two_turns_in("one", is_moving), two_turns_in("other", is_moving))
+  pressed.press_in(focused, key)
+  held_down.focus(focused)
+  hold_down(held_down, key)
+  expect held_down.stored(:local, "logbook") == pressed.stored(:local, "logbook")
+  expect held_down.screen() == pressed.screen()
+}
+
+test "an arrow that's held down keeps going" {
+  tab = open_muted("/?beach=1")
+  tab.focus(css("#cell-0"))
+  hold_down(tab, "right")
+  expect tab.is_focused(css("#cell-6"))
 }
