@@ -15,6 +15,8 @@ pub const commands: List<Command<Shortcut>> = [
 var listener = shortcuts.Listener()
 
 pub fn press(event: KeyEvent) {
+  // There's no Redo, so a key that's held down mustn't go on undoing.
+  if event.repeat { return }
   match @listener.press(event, commands) {
     some(:hold(card)) => {
       controls.hold(card)

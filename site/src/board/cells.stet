@@ -42,6 +42,11 @@ view CellButton(cell: Cell) {
     @is_first_tap = false
   }
 
+  // A key that's held down would skip the chain that it started, or play as soon as it had skipped.
+  fn press(event: KeyEvent) {
+    if not event.repeat { controls.set_down(cell) }
+  }
+
   fn move_focus(direction: Direction) { Window.focus("cell-{grid.step(cell, direction)}") }
 
   <path
@@ -61,8 +66,8 @@ view CellButton(cell: Cell) {
     on.pointerdown={@is_first_tap = event.touch and controls.aim != cell}
     on.click={click(event)}
     on.focus={controls.aim_at(cell)}
-    on.keydown.enter={controls.set_down(cell)}
-    on.keydown.space.prevent={controls.set_down(cell)}
+    on.keydown.enter={press(event)}
+    on.keydown.space.prevent={press(event)}
     on.keydown.left.prevent={move_focus(:left)}
     on.keydown.right.prevent={move_focus(:right)}
     on.keydown.up.prevent={move_focus(:up)}
