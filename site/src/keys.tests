@@ -1,4 +1,4 @@
-import test_tabs { BrowserTab, css }
+import test_tabs { BrowserTab, css, wait }
 import ./helpers { click_cell, held, on_cell, open_muted, play_at, score }
 
 with test_tabs
@@ -96,4 +96,15 @@ test "an arrow that's held down keeps going" {
   tab.focus(css("#cell-0"))
   hold_down(tab, "right")
   expect tab.is_focused(css("#cell-6"))
+}
+
+test "Enter plays where the preview is, when the mouse has moved on from the focused cell" {
+  tab = open_muted("/?beach=1")
+  tab.hover(css("#cell-14"))
+  tab.press("1")
+  tab.hover(css("#cell-26"))
+  expect tab.is_visible("Here: a chain of 4")
+  tab.press("enter")
+  wait(10s)
+  expect on_cell(tab, 14) == "Open sand" and score(tab) == "4 64 23"
 }
