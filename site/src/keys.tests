@@ -1,5 +1,6 @@
 import test_tabs { BrowserTab, css, wait }
 import ./helpers { click_cell, held, on_cell, open_muted, play_at, score }
+import ./rules/grid { Cell, Direction }
 
 with test_tabs
 
@@ -107,4 +108,38 @@ test "Enter plays where the preview is, when the mouse has moved on from the foc
   tab.press("enter")
   wait(10s)
   expect on_cell(tab, 14) == "Open sand" and score(tab) == "4 64 23"
+}
+
+// These cells are close together, so that the mouse and the keys often cross.
+type Nearby = Int where 19 <= it <= 21
+type Aiming = point(Nearby) | leave | number | arrow(Direction)
+type Aimings = List<Aiming> where it.size <= 6
+
+fn aimed_cell(tab: BrowserTab) -> Cell? {
+  if tab.count(css(".aimed")) == 0 { return none }
+  Cell.of(try (try tab.attribute(css(".aimed"), "id")).strip_prefix("cell-")?.to_int())
+}
+
+test "however the mouse and keys are mixed, the keys act on the cell that's lit up" (
+  steps: Aimings,
+) {
+  tab = open_muted("/?beach=1")
+  tab.focus(css("#cell-20"))
+  for step in steps {
+    lit = aimed_cell(tab)
+    match step {
+      :point(cell) => tab.hover(css("#cell-{cell}"))
+      :leave => tab.hover(css("h1"))
+      :number => tab.press("2")
+      :arrow(direction) => {
+        tab.press(direction.name)
+        if lit is some(cell) { expect aimed_cell(tab) == grid.step(cell, direction) }
+      }
+    }
+  }
+
+  cell = aimed_cell(tab) else return
+  is_open = on_cell(tab, cell) == "Open sand"
+  tab.press("enter")
+  expect on_cell(tab, cell) != "Open sand" and tab.is_visible("Skip") == is_open
 }
