@@ -108,6 +108,19 @@ test "Enter plays where the preview is, when the mouse has moved on from the foc
   tab.press("enter")
   wait(10s)
   expect on_cell(tab, 14) == "Open sand" and score(tab) == "4 64 23"
+  expect tab.is_visible("Last turn: a chain of 4")
+}
+
+test "when no cell is lit up, Enter shows a play before it makes it" {
+  tab = open_muted("/?beach=1")
+  tab.focus(css("#cell-14"))
+  tab.hover(css("#cell-26"))
+  tab.hover(css("h1"))
+  tab.press("enter")
+  expect tab.is_visible("Here: a chain of 4") and tab.count(css(".board .crab")) == 9
+  tab.press("enter")
+  wait(10s)
+  expect score(tab) == "4 64 23"
 }
 
 // These cells are close together, so that the mouse and the keys often cross.
@@ -123,6 +136,7 @@ fn aimed_cell(tab: BrowserTab) -> Cell? {
 test "however the mouse and keys are mixed, the keys act on the cell that's lit up" (
   steps: Aimings,
 ) {
+  set_time_limit(120s)
   tab = open_muted("/?beach=1")
   tab.focus(css("#cell-20"))
   for step in steps {

@@ -31,6 +31,24 @@ pub view Cells() {
   </g>
 }
 
+// The keys carry on from the cursor, which the mouse may have taken away from the focused cell.
+fn press(event: KeyEvent) {
+  // A key that's held down would skip the chain that it started, or play as soon as it had skipped.
+  if event.repeat { return }
+
+  // With no cell lit up, the player can't see where the piece would go.
+  if controls.aim is none and not playback.is_playing {
+    controls.aim_at(controls.cursor)
+  } else {
+    controls.set_down(controls.cursor)
+  }
+}
+
+fn move_cursor(direction: Direction) {
+  controls.aim_at(grid.step(controls.cursor, direction))
+  Window.focus("cell-{controls.cursor}")
+}
+
 view CellButton(cell: Cell) {
   // A finger can't hover, so its first tap on a cell only shows what would happen.
   var is_first_tap = false
@@ -41,13 +59,6 @@ view CellButton(cell: Cell) {
     if @is_first_tap { controls.aim_at(cell) } else { controls.set_down(cell) }
     @is_first_tap = false
   }
-
-  // A key that's held down would skip the chain that it started, or play as soon as it had skipped.
-  fn press(event: KeyEvent) {
-    if not event.repeat { controls.set_down(cell) }
-  }
-
-  fn move_focus(direction: Direction) { Window.focus("cell-{grid.step(cell, direction)}") }
 
   <path
     id="cell-{cell}"
@@ -68,9 +79,9 @@ view CellButton(cell: Cell) {
     on.focus={controls.aim_at(cell)}
     on.keydown.enter={press(event)}
     on.keydown.space.prevent={press(event)}
-    on.keydown.left.prevent={move_focus(:left)}
-    on.keydown.right.prevent={move_focus(:right)}
-    on.keydown.up.prevent={move_focus(:up)}
-    on.keydown.down.prevent={move_focus(:down)}
+    on.keydown.left.prevent={move_cursor(:left)}
+    on.keydown.right.prevent={move_cursor(:right)}
+    on.keydown.up.prevent={move_cursor(:up)}
+    on.keydown.down.prevent={move_cursor(:down)}
   />
 }
