@@ -157,3 +157,9 @@ test "however the mouse and keys are mixed, the keys act on the cell that's lit 
   tab.press("enter")
   expect on_cell(tab, cell) != "Open sand" and tab.is_visible("Skip") == is_open
 }
+
+test "the last turn can be read again by tabbing off the beach" {
+  tab = open_muted("/?beach=1")
+  for key in ["1", "right", "enter", "enter", "right", "tab"] { tab.press(key) }
+  expect tab.is_visible("Last turn: a chain of 4")
+}
