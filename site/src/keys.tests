@@ -163,3 +163,17 @@ test "the last turn can be read again by tabbing off the beach" {
   for key in ["1", "right", "enter", "enter", "right", "tab"] { tab.press(key) }
   expect tab.is_visible("Last turn: a chain of 4")
 }
+
+test "on each kind of cell, and after leaving it either way, the keyboard sees what the mouse does" {
+  set_time_limit(120s)
+
+  // These are open sand, a crab, a rock, weed and a pool.
+  cell = css("#cell-{each(44, 25, 36, 4, 50)}")
+  (mouse, keyboard) = (two_turns_in("one", false), two_turns_in("other", false))
+  mouse.hover(cell)
+  keyboard.focus(cell)
+  expect keyboard.screen() == mouse.screen()
+  mouse.hover(css("h1"))
+  keyboard.press(each("tab", "shift+tab"))
+  expect keyboard.texts(css(".shore, .panel")) == mouse.texts(css(".shore, .panel"))
+}
