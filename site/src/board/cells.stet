@@ -26,7 +26,8 @@ live in_range: List<Cell> = match controls.aim {
 }
 
 pub view Cells() {
-  <g>
+  // Tab puts the preview away. A blur doesn't, so that a finger can try each piece on one cell.
+  <g on.keydown={if event.key == "Tab" { controls.aim_at(none) }}>
     for cell in grid.cells { <CellButton cell={cell}/> }
   </g>
 }
