@@ -74,7 +74,9 @@ test "holding U down takes back one turn, and not the whole day" {
 fn two_turns_in(browser: Str, is_moving: Bool) -> BrowserTab {
   tab = open_muted("/?beach=1", browser: browser)
   play_at(tab, 0)
+  tab.click("Piece 3: Whelk 7")
   if is_moving { click_cell(tab, 26) } else { play_at(tab, 26) }
+  expect tab.is_visible("Skip") == is_moving
   tab
 }
 
