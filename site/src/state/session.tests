@@ -117,3 +117,24 @@ test "today's beach goes by the date where the player is" {
   tab.visit("/")
   expect_to_show(tab, day.deal(number))
 }
+
+fn day_after(played_cells: [Int]) -> Game {
+  Level.beach(1).replay(played_cells.map(cell => Play { card: 0, cell }))
+}
+
+// Saves a game as another tab would, while this one was frozen and couldn't hear of it.
+fn save_unheard(tab: BrowserTab, game: Game) -> Text {
+  var logbook = Logbook {}
+  logbook.record(:beach(1), game)
+  text = json.encode(logbook)
+  tab.store(:local, "logbook", text, is_heard: false)
+  text
+}
+
+test "a tab that missed three turns doesn't replace them with its own" {
+  tab = open_muted("/?beach=1")
+  _ = save_unheard(tab, day_after([26, 0, 1]))
+  play_at(tab, 44)
+  tab.reload()
+  expect_to_show(tab, day_after([26, 0, 1]))
+}
