@@ -1,7 +1,7 @@
 import json
 import random
 import test_tabs { BrowserTab, css, open_blank_tab }
-import ../helpers { held, on_cell, open_muted, pieces, play_at, score }
+import ../helpers { click_cell, held, on_cell, open_muted, pieces, play_at, score }
 import ../rules/day
 import ../rules/grid { cells }
 import ../words { crab_name, tile_name }
@@ -137,4 +137,33 @@ test "a tab that missed three turns doesn't replace them with its own" {
   play_at(tab, 44)
   tab.reload()
   expect_to_show(tab, day_after([26, 0, 1]))
+}
+
+test "whatever a tab does to a game that has changed unheard, it loses nothing and catches up" {
+  set_time_limit(120s)
+  tab = open_muted("/?beach=1")
+  for cell in [26, 0] { play_at(tab, cell) }
+  others: List<List<Int>> = [[], [26], [26, 1], [26, 0, 1]]
+  newer = day_after(others[each(0..others.size)])
+  text = save_unheard(tab, newer)
+  match each("play", "undo", "start over") {
+    "play" => click_cell(tab, 44)
+    "undo" => tab.click("Undo")
+    else => {
+      tab.click("Start over")
+      tab.click("Clear the beach")
+    }
+  }
+
+  expect tab.stored(:local, "logbook") == text
+  expect_to_show(tab, newer)
+}
+
+test "a game that changed unheard on another level is kept, and doesn't hold up this one" {
+  tab = open_muted("/?puzzle=1")
+  _ = save_unheard(tab, day_after([26, 0]))
+  play_at(tab, 16)
+  expect tab.is_visible("Solved!")
+  tab.visit("/?beach=1")
+  expect_to_show(tab, day_after([26, 0]))
 }
