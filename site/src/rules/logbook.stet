@@ -40,3 +40,16 @@ pub fn Logbook.record(edit self, level: Level, game: Game) {
     best_joy: max(earlier.best_joy, game.joy),
   })
 }
+
+// Records a game only if the level still has the plays that the player has `seen`.
+pub fn Logbook.record_over(edit self, seen: [Play], level: Level, game: Game) -> Bool {
+  claim result == (old @visit(level).plays == seen)
+  claim if result { @visit(level).plays == game.plays() } else { identical(self, old self) }
+  claim @visit(level).best_chain >= old @visit(level).best_chain
+  claim @visit(level).best_joy >= old @visit(level).best_joy
+  claim every other: Level { other == level or @visit(other) == old @visit(other) }
+
+  if @visit(level).plays != seen { return false }
+  @record(level, game)
+  true
+}

@@ -3,6 +3,7 @@
 import locale
 import router
 import storage
+import widgets/toasts
 import ../rules/game { Game, Play, Turn }
 import ../rules/level { Level, PuzzleNumber }
 import ../rules/logbook { Logbook }
@@ -44,14 +45,20 @@ fn level_in_address() -> Level? {
 pub fn make(play: Play) -> Turn? {
   var next = copy @current
   turn = try next.play(play)
-  save(@open_level, next)
-  turn
+  if save(@open_level, next) { turn } else { none }
 }
 
 pub fn undo() {
-  if @open_level.undo(@current) is some(earlier) { save(@open_level, earlier) }
+  if @open_level.undo(@current) is some(earlier) { _ = save(@open_level, earlier) }
 }
 
-pub fn start_over(cleared: Level) { save(cleared, cleared.replay([])) }
+pub fn start_over(cleared: Level) { _ = save(cleared, cleared.replay([])) }
 
-fn save(played: Level, next: Game) { @saved.change(it => it.record(played, next)) }
+// A tab that was frozen may not have heard of another's turns. Then this only catches up with them,
+// and returns false.
+fn save(played: Level, next: Game) -> Bool {
+  seen = copy @records.visit(played).plays
+  if @saved.change(it => it.record_over(seen, played, next)) { return true }
+  toasts.show("This game had changed in another tab, so here it is as it stands now.")
+  false
+}

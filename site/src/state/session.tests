@@ -4,6 +4,7 @@ import test_tabs { BrowserTab, css, open_blank_tab }
 import ../helpers { click_cell, held, on_cell, open_muted, pieces, play_at, score }
 import ../rules/day
 import ../rules/grid { cells }
+import ../rules/logbook { Visit }
 import ../words { crab_name, tile_name }
 
 with test_tabs
@@ -157,6 +158,7 @@ test "whatever a tab does to a game that has changed unheard, it loses nothing a
 
   expect tab.stored(:local, "logbook") == text
   expect_to_show(tab, newer)
+  expect tab.is_visible("This game had changed in another tab, so here it is as it stands now.")
 }
 
 test "a game that changed unheard on another level is kept, and doesn't hold up this one" {
@@ -166,4 +168,13 @@ test "a game that changed unheard on another level is kept, and doesn't hold up 
   expect tab.is_visible("Solved!")
   tab.visit("/?beach=1")
   expect_to_show(tab, day_after([26, 0]))
+}
+
+test "a damaged save doesn't stop the next turn from being saved" {
+  on_a_rock = Logbook { visits: [Visit { level: :beach(1), plays: [Play { card: 0, cell: 36 }] }] }
+  tab = open_muted("/?beach=1")
+  tab.store(:local, "logbook", each("[not a logbook", json.encode(on_a_rock)))
+  play_at(tab, 26)
+  tab.reload()
+  expect_to_show(tab, day_after([26]))
 }
