@@ -1,5 +1,7 @@
 // Deals a day at the beach. The same number always gives the same village and the same pieces.
-// Saved games and shared links rely on that, so a change here changes all of them.
+// Saved games and shared links rely on that, so a change here changes all of them. That's also
+// why it draws only by `below`, `float`, `sample` and `shuffle`, which Stet promises to keep the
+// same.
 import random { Rng }
 import ./beach { ShellSize, Tile }
 import ./game { Game }
@@ -52,9 +54,10 @@ fn settle(edit rng: Rng) -> Village {
 fn winding_path(edit rng: Rng, length: Size) -> List<Cell> {
   middle = cells.filter(cell => 2 <= row(cell) <= 4 and 6 <= column(cell) <= 8)
   loop {
-    heading = if rng.chance(0.5) { 1 } else { -1 }
+    heading = if rng.float() < 0.5 { 1 } else { -1 }
     var path = List<Cell>(), choices = middle
-    while rng.choice(choices) is some(cell) {
+    while not choices.is_empty() {
+      cell = copy choices[rng.below(choices.size)]
       choices = neighbors(cell).filter(next => {
         (column(next) - column(cell)) * heading > 0 and not path.any(it => grid.touches(it, next))
       })
