@@ -15,8 +15,10 @@ import ./rules/level
 import ./sea { Sea }
 import ./state/playback
 import ./state/session
-import ./state/sound
+import ./state/sound { Speaker, WebAudio }
 import ./words { level_title }
+
+with Speaker = WebAudio {}
 
 // Starting over can't be undone, so no button or key may clear a beach without asking.
 claim before session.start_over(cleared) { dialog.confirm returned true or cleared is :puzzle(_) }
