@@ -6,6 +6,9 @@ import ./rules/grid { Cell }
 import ./rules/level { Level }
 import ./rules/logbook { Logbook }
 
+// This is just as the first published version saved it: beach 20270108, and then puzzle 3.
+pub const first_logbook: Str = embed "state/golden/first_logbook.json"
+
 // Sound would move a test from the simulated browser to Chromium, which is much slower.
 pub fn open_muted(address: Str, browser: Str = "tab") -> BrowserTab {
   tab = open_tab(address, browser: browser)

@@ -1,16 +1,13 @@
 import json
 import random
 import test_tabs { BrowserTab, css, open_blank_tab }
-import ../helpers { click_cell, held, on_cell, open_muted, pieces, play_at, score }
+import ../helpers { click_cell, first_logbook, held, on_cell, open_muted, pieces, play_at, score }
 import ../rules/day
 import ../rules/grid { cells }
 import ../rules/logbook { Visit }
 import ../words { crab_name, tile_name }
 
 with test_tabs
-
-// This is just as the first published version saved it.
-const first_logbook: Str = embed "golden/first_logbook.json"
 
 fn expect_to_show(tab: BrowserTab, game: Game) {
   expect score(tab) == "{game.longest_chain} {game.joy.with_commas()} {game.turns_left}"
