@@ -11,8 +11,8 @@ const ninth_puzzle = `{"level":{"puzzle":9},"plays":[],"best_chain":3,"best_joy"
 // The old save, with the ninth puzzle between its two entries.
 const with_ninth_puzzle: Text = first_logbook.replace("1453},", "1453},{ninth_puzzle},")
 
-fn open_on(saved: Str?, address: Str) -> BrowserTab {
-  tab = open_blank_tab()
+fn open_on(saved: Str?, address: Str, browser: Str = "tab") -> BrowserTab {
+  tab = open_blank_tab(browser: browser)
   tab.store(:local, "muted", "true")
   tab.store(:local, "logbook", saved)
   tab.visit(address)
@@ -72,4 +72,78 @@ test "there's no notice for a save that can be read, even if a play in it isn't 
   expect score(tab) == "0 0 24" and notices(tab).is_empty()
   play_at(tab, 26)
   expect tab.stored(:local, "logbook.unread") is none
+}
+
+// Each is an edit that spoils one part of an entry.
+table Flaw           | sound: Str       | spoiled: Str {
+  later_puzzle       | `"beach":`       | `"puzzle":9`
+  later_kind         | `"beach"`        | `"cove"`
+  no_level           | `"level"`        | `"place"`
+  cell_off_the_beach | `"cell":0`       | `"cell":52`
+  negative_card      | `"card":0`       | `"card":-1`
+  text_for_a_number  | `"best_chain":3` | `"best_chain":"3"`
+  endless_joy        | `"best_joy":9`   | `"best_joy":1e999`
+  repeated_name      | `"best_joy":9`   | `"best_joy":9,"best_joy":9`
+}
+
+// An entry for each of the beaches 1, 2 and so on.
+type Flaws = List<Flaw?> where 1 <= it.size <= 4
+
+fn entry(beach: Int, flaw: Flaw?) -> Text {
+  text = `{"level":{"beach":?},"plays":[{"card":0,"cell":0}],"best_chain":3,"best_joy":9}`.replace(
+    "?",
+    "{beach}",
+  )
+  if flaw is some(edit_made) { text.replace(edit_made.sound, edit_made.spoiled) } else { text }
+}
+
+fn logbook_of(entries: [Text]) -> Text { `{"visits":[` + entries.join(",") + "]}" }
+
+// A tab may open on a save, or be open on an older one when another tab writes it.
+type Arrival = at_opening | heard | unheard
+
+test "whichever entries are damaged, the page goes on as if they alone had never been there" (
+  flaws: Flaws,
+  arrival: Arrival,
+  was_damaged_before: Bool,
+) {
+  set_time_limit(120s)
+  var entries = List<Text>(), sound_entries = List<Text>()
+  for i, flaw in flaws {
+    entries.push(entry(i + 1, flaw))
+    if flaw is none { sound_entries.push(entry(i + 1, none)) }
+  }
+
+  (saved, lost) = (logbook_of(entries), entries.size - sound_entries.size)
+  older = logbook_of([entry(7, none), entry(8, if was_damaged_before { :no_level } else { none })])
+  tab = open_on(if arrival == :at_opening { saved } else { older }, "/?beach=1")
+  twin = open_on(logbook_of(sound_entries), "/?beach=1", browser: "twin")
+  if arrival == :at_opening {
+    expect notices(tab) == match lost {
+      0 => []
+      1 => [one_set_aside]
+      else => ["{lost} saved games couldn't be read, and have been set aside."]
+    }
+  } else {
+    tab.store(:local, "logbook", saved, is_heard: arrival == :heard)
+  }
+
+  // A tab that's behind on the open game spends its first click on catching up.
+  if arrival == :unheard and flaws[0] is none { play_at(tab, 44) }
+  if arrival != :unheard { expect score(tab) == score(twin) }
+  for either in [tab, twin] { play_at(either, 44) }
+  expect tab.stored(:local, "logbook") == twin.stored(:local, "logbook")
+  expect tab.stored(:local, "logbook.unread") == if lost > 0 { some(saved) } else { none }
+}
+
+test "nothing is saved over a damaged save until there's room to keep it" {
+  tab = open_on(with_ninth_puzzle, "/?beach=1")
+  tab.set_storage_full(true)
+  play_at(tab, 26)
+  expect score(tab) == "4 64 23" and tab.stored(:local, "logbook") == with_ninth_puzzle
+  tab.set_storage_full(false)
+  play_at(tab, 44)
+  expect score(tab) == "4 64 22" and tab.stored(:local, "logbook.unread") == with_ninth_puzzle
+  tab.visit("/?beach=20270108")
+  expect score(tab) == "7 1,453 0"
 }
