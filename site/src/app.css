@@ -26,6 +26,11 @@ h2 { margin: 0; font-size: 1.45rem }
   .toolbar span { position: absolute; width: 1px; overflow: hidden; clip-path: inset(50%) }
 }
 
+/* A warning stays up, and at the bottom of a phone it would cover the hand. */
+@media (width < 52rem) {
+  :global(.toasts:has([data-kind=warning])) { --toasts-inset: 3.4rem 1rem auto auto }
+}
+
 /* The beach moves beside the rest, and is as large as the window's height allows. */
 @media (min-width: 52rem) {
   main {

@@ -6,6 +6,7 @@ import ./rules/chain { CrabId }
 import ./rules/game { Turn }
 import ./rules/grid { Cell, column, distance, row }
 import ./rules/level { Level }
+import ./rules/rescue { Loss }
 import ./rules/village { Village }
 
 const names: List<Text> = [
@@ -61,4 +62,13 @@ pub fn outcome(turn: Turn) -> Text {
 
   fed = turn.before.crabs.count(crab => food(turn.tile, distance(turn.play.cell, crab.home)) > 0)
   "food for {fed.with_noun("crab", "crabs")}"
+}
+
+pub fn loss_notice(loss: Loss) -> Text? {
+  match loss {
+    :nothing => none
+    :entries(1) => "1 saved game couldn't be read, and has been set aside."
+    :entries(count) => "{count} saved games couldn't be read, and have been set aside."
+    :everything => "Your saved games couldn't be read, and have been set aside."
+  }
 }

@@ -1,5 +1,5 @@
-import test_tabs { BrowserTab, css, open_blank_tab }
-import ../helpers { first_logbook, play_at, score }
+import test_tabs { BrowserTab, css, open_blank_tab, wait }
+import ../helpers { first_logbook, open_muted, play_at, score }
 
 with test_tabs
 
@@ -38,7 +38,7 @@ test "the next save carries the readable games, keeps the old text, and ends the
   tab.reload()
   expect score(tab) == "4 64 23" and notices(tab).is_empty()
   tab.click("Beaches and puzzles")
-  expect tab.texts(css("tbody tr")) == ["Beach 1 4 64 1", "January 8, 2027 7 1,453 24"]
+  expect tab.texts(css("tbody tr")) == ["Beach 1 4 64 1", "January 8, 2027 7 1453 24"]
   expect tab.texts(css(".solved b")) == ["3. Across town"]
   expect tab.stored(:local, "logbook.unread") == with_ninth_puzzle
 }
@@ -51,7 +51,7 @@ test "an entry with one part that can't be read counts as never played" {
   expect score(tab) == "0 0 24"
   expect notices(tab) == ["2 saved games couldn't be read, and have been set aside."]
   tab.click("Beaches and puzzles")
-  expect tab.texts(css("tbody tr")) == ["January 8, 2027 7 1,453 24"]
+  expect tab.texts(css("tbody tr")) == ["January 8, 2027 7 1453 24"]
 }
 
 test "text that isn't a list of entries is set aside whole, and play goes on" {
@@ -141,9 +141,56 @@ test "nothing is saved over a damaged save until there's room to keep it" {
   tab.set_storage_full(true)
   play_at(tab, 26)
   expect score(tab) == "4 64 23" and tab.stored(:local, "logbook") == with_ninth_puzzle
+  expect tab.is_visible("Your changes couldn't be saved on this device.")
   tab.set_storage_full(false)
   play_at(tab, 44)
   expect score(tab) == "4 64 22" and tab.stored(:local, "logbook.unread") == with_ninth_puzzle
+  tab.visit("/?beach=20270108")
+  expect score(tab) == "7 1,453 0"
+}
+
+test "the notice stays up until a turn is saved, and covers no control on a phone" {
+  tab = open_on(with_ninth_puzzle, "/?beach=1")
+  tab.resize(360, 640)
+  wait(1m)
+  notice = tab.bounding_box(css(".toast"))
+  controls = tab.bounding_boxes(css(".toolbar button, .cell, .hand button"))
+  expect not controls.any(control => control.overlaps(notice))
+  play_at(tab, 26)
+  expect notices(tab).is_empty()
+}
+
+test "each new damage is set aside, and costs none of the texts that were kept before" {
+  tab = open_on("first", "/?beach=1")
+  for text in ["second", "third", "third"] {
+    play_at(tab, 26)
+    tab.store(:local, "logbook", text)
+    expect score(tab) == "0 0 24" and notices(tab) == [all_set_aside]
+  }
+
+  play_at(tab, 26)
+  keys = tab.stored_keys(:local).filter(key => key.starts_with("logbook.unread"))
+  expect keys.filter_map(key => tab.stored(:local, key)) == ["third", "first", "second"]
+  tab.reload()
+  expect score(tab) == "4 64 23"
+}
+
+test "two tabs that opened on a damaged save take turns, and both drop the notice" {
+  tab = open_on(with_ninth_puzzle, "/?beach=1")
+  other = open_muted("/?beach=1")
+  expect notices(other) == [one_set_aside]
+  play_at(tab, 26)
+  expect notices(other).is_empty()
+  play_at(other, 44)
+  expect score(tab) == "4 64 22" and tab.stored(:local, "logbook.unread") == with_ninth_puzzle
+  other.visit("/?puzzle=3")
+  expect other.is_visible("Solved!")
+}
+
+test "a readable game that a damaged save brings to an open tab is carried into the next save" {
+  tab = open_on(logbook_of([entry(2, none)]), "/?beach=1")
+  tab.store(:local, "logbook", with_ninth_puzzle, is_heard: each(true, false))
+  play_at(tab, 26)
   tab.visit("/?beach=20270108")
   expect score(tab) == "7 1,453 0"
 }

@@ -2,20 +2,17 @@
 // worked out from what's saved, so two tabs on one level always agree.
 import locale
 import router
-import storage
 import widgets/toasts
 import ../rules/game { Game, Play, Turn }
 import ../rules/level { Level, PuzzleNumber }
-import ../rules/logbook { Logbook }
-
-live saved = storage.slot("logbook", Logbook {})
+import ./saves
 
 // This is read once, so that midnight doesn't take away a game that's being played.
 var first_beach = todays_beach()
 
 pub live open_level = level_in_address() else @first_beach
 
-pub live records = @saved.value
+pub live records = saves.records
 
 live plays = @records.visit(@open_level).plays
 
@@ -58,7 +55,7 @@ pub fn start_over(cleared: Level) { _ = save(cleared, cleared.replay([])) }
 // and returns false.
 fn save(played: Level, next: Game) -> Bool {
   seen = copy @records.visit(played).plays
-  if @saved.change(it => it.record_over(seen, played, next)) { return true }
+  if saves.record_over(seen, played, next) { return true }
   toasts.show("This game had changed in another tab, so here it is as it stands now.")
   false
 }

@@ -4,7 +4,7 @@ import test_tabs { BrowserTab, css, open_blank_tab }
 import ../helpers { click_cell, first_logbook, held, on_cell, open_muted, pieces, play_at, score }
 import ../rules/day
 import ../rules/grid { cells }
-import ../rules/logbook { Visit }
+import ../rules/logbook { Logbook, Visit }
 import ../words { crab_name, tile_name }
 
 with test_tabs

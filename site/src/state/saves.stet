@@ -1,0 +1,84 @@
+// Keeps the logbook in the browser, and carries on from what can be read of a damaged one.
+import json
+import storage
+import widgets/toasts
+import ../rules/game { Game, Play }
+import ../rules/level { Level }
+import ../rules/logbook { Logbook }
+import ../rules/rescue { Rescued }
+import ../words { loss_notice }
+
+const logbook_key = "logbook"
+const unread_key = "logbook.unread"
+
+// The slot deals only with intact saves. Faced with a damaged one, it goes on from the last value
+// that it had, which may lack games that can still be read.
+live saved = storage.slot(logbook_key, Logbook {}, from_text: rescue.read_intact)
+
+var damaged_text: Text? = none
+
+// What could be read of that text, with any turns since then that couldn't be saved.
+var rescued = Rescued {}
+
+pub live records = if @damaged_text is none { @saved.value } else { @rescued.logbook }
+
+// Does `Logbook.record_over` to the newest save.
+pub fn record_over(seen: [Play], played: Level, next: Game) -> Bool {
+  look_for_damage()
+  text = copy @damaged_text else return @saved.change(it => it.record_over(seen, played, next))
+  if not @rescued.logbook.record_over(seen, played, next) { return false }
+  if not save_over(text, @rescued.logbook) {
+    toasts.show("Your changes couldn't be saved on this device.", kind: :error)
+  }
+
+  look_for_damage()
+  true
+}
+
+fn save_over(damaged: Str, mended: Logbook) -> Bool {
+  // A damaged save is never replaced until its text has been kept.
+  claim before Storage.set_if_unchanged(_, _, replaced, _) {
+    replaced == damaged and set_aside(damaged) returned true
+  }
+
+  set_aside(damaged) and Storage.set_if_unchanged(:local, logbook_key, damaged, json.encode(mended))
+}
+
+// A text that was set aside earlier may be the only copy of its games, so it gets a numbered key.
+fn set_aside(text: Str) -> Bool {
+  if Storage.get(:local, unread_key) is some(earlier) and earlier != text {
+    var number = 2
+    while Storage.get(:local, "{unread_key}.{number}") is some(kept) and kept != earlier {
+      number += 1
+    }
+
+    if not Storage.set(:local, "{unread_key}.{number}", earlier) { return false }
+  }
+
+  Storage.set(:local, unread_key, text)
+}
+
+fn look_for_damage() {
+  @saved.read_again()
+  newest = if @saved.is_unreadable { Storage.get(:local, logbook_key) } else { none }
+  if newest == @damaged_text { return }
+  @rescued = if newest is some(text) { rescue.salvage(text) } else { Rescued {} }
+  @damaged_text = newest
+}
+
+task look_on_opening { look_for_damage() }
+
+// The slot's own `on.outside_change` doesn't run for a save that it can't read.
+live other_tabs = storage.watch(logbook_key, on.outside_change: look_for_damage())
+
+task report_damage {
+  restart on @rescued.loss
+
+  notice = loss_notice(@rescued.loss) else return
+
+  // A screen reader only announces a change to the toasts' list, so that has to be painted first.
+  for _ in 0..2 { _ = await Window.next_frame() }
+
+  // Unlike a plain toast, this one goes when its task stops.
+  _ = await toasts.show_with_button(notice, "OK", kind: :warning, duration: 0s)
+}
