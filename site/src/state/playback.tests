@@ -68,6 +68,16 @@ test "a double click plays once, and doesn't skip the show" {
   expect score(tab) == "4 64 23"
 }
 
+test "a double click during a show only skips it, and a separate click then plays" {
+  tab = open_muted("/?beach=1")
+  click_cell(tab, 26)
+  wait(600ms)
+  tab.double_click(css("#cell-44"))
+  expect not tab.is_visible("Skip") and score(tab) == "4 64 23" and on_cell(tab, 44) == "Open sand"
+  click_cell(tab, 44)
+  expect score(tab) == "4 64 22" and on_cell(tab, 44) == "Lane"
+}
+
 test "an undo in the middle of a chain, here or in another tab, sends everyone home" {
   other = open_tab("/?beach=1")
   tab = start_chain()
