@@ -1,0 +1,80 @@
+import test_tabs { BrowserTab, css, wait }
+import ../helpers { click_cell, on_cell, open_muted, score }
+
+with test_tabs
+
+const sand = "#cell-44"
+
+// Ways to hurry the crabs. A pause is long enough for a show that's nearly over to end by itself.
+type Gesture =
+  | click
+  | double_click
+  | slow_click
+  | double_tap
+  | triple_tap
+  | paused_double_tap
+  | paused_triple_tap
+
+fn make(tab: BrowserTab, gesture: Gesture) {
+  match gesture {
+    :click => tab.click(css(sand))
+    :double_click => tab.double_click(css(sand))
+    :slow_click => {
+      tab.hover(css(sand))
+      tab.pointer_down()
+      wait(300ms)
+      tab.pointer_up()
+    }
+    :double_tap => tap(tab, times: 2, pause: 0s)
+    :triple_tap => tap(tab, times: 3, pause: 0s)
+    :paused_double_tap => tap(tab, times: 2, pause: 300ms)
+    :paused_triple_tap => tap(tab, times: 3, pause: 300ms)
+  }
+}
+
+fn tap(tab: BrowserTab, times: Int = 1, pause: Duration = 0s) {
+  for _ in 0..times {
+    tab.tap(css(sand))
+    wait(pause)
+  }
+}
+
+// The show of beach 1's first chain is then within 200 ms of its end.
+const nearly_over = 4500ms
+
+test "no click or tap that begins during a show spends a turn, and a separate one then does" {
+  set_time_limit(120s)
+  gesture = Gesture.all[each(0..Gesture.all.size)]
+  tab = open_muted("/?beach=1")
+  click_cell(tab, 26)
+  wait(each(100ms, nearly_over))
+  expect tab.is_visible("Skip")
+  make(tab, gesture)
+  expect not tab.is_visible("Skip") and score(tab) == "4 64 23" and on_cell(tab, 44) == "Open sand"
+  wait(1s)
+  if gesture is :click | :double_click | :slow_click { click_cell(tab, 44) } else { tap(tab) }
+  expect score(tab) == "4 64 22"
+}
+
+test "that show does end by itself in a pause" {
+  tab = open_muted("/?beach=1")
+  click_cell(tab, 26)
+  wait(nearly_over + 200ms)
+  expect not tab.is_visible("Skip")
+}
+
+test "a double click on Skip doesn't go on to press the button that takes its place" {
+  tab = open_muted("/?puzzle=1")
+  click_cell(tab, 16)
+  tab.point_at("Skip", 20.0, 24.0)
+  tab.double_click("Skip")
+  expect tab.is_visible("Solved!") and tab.address() == "/?puzzle=1"
+}
+
+test "with no show running, a double or triple tap plays once and lets its show run" {
+  tab = open_muted("/?beach=1")
+  tap(tab, times: each(2, 3), pause: 100ms)
+  expect tab.is_visible("Skip")
+  wait(10s)
+  expect tab.texts(css(".scoreboard dd"))[2] == "23"
+}
