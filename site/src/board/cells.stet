@@ -10,6 +10,8 @@ import ./geometry { center }
 
 const hexagon = "M0-55L47.5-27.5V27.5L0 55L-47.5 27.5V-27.5Z"
 
+const double_tap_ms = 500.0
+
 live shown_beach = controls.forecast?.after.beach else session.current.village.beach
 
 // The cells within walking distance of the shell that's pointed at, or fed by the pool or weed.
@@ -50,15 +52,53 @@ fn move_cursor(direction: Direction) {
   Window.focus("cell-{controls.cursor}")
 }
 
-view CellButton(cell: Cell) {
+// How things stood when a button or a finger came down, since a show may end before its click.
+data Touchdown {
+  time_stamp: F64 = 0.0,
+  is_finger: Bool = false,
   // A finger can't hover, so its first tap on a cell only shows what would happen.
-  var is_first_tap = false
+  is_first_tap: Bool = false,
+  // For the rest of a double or triple tap, this goes by its first tap.
+  began_in_show: Bool = false,
+}
+
+view CellButton(cell: Cell) {
+  var latest = Touchdown {}
+
+  // A screen reader may click with no touchdown.
+  var awaits_click = false
+
+  fn touch_down(event: PointerEvent) {
+    // Not every browser counts taps, as it does clicks.
+    is_in_a_row =
+      event.touch and @latest.is_finger and event.time_stamp - @latest.time_stamp < double_tap_ms
+    @awaits_click = true
+    @latest = Touchdown {
+      time_stamp: event.time_stamp,
+      is_finger: event.touch,
+      is_first_tap: event.touch and controls.aim != cell,
+      began_in_show: if is_in_a_row { @latest.began_in_show } else { playback.is_playing },
+    }
+  }
 
   fn click(event: PointerEvent) {
-    // The second half of a double click shouldn't skip the chain that the first half started.
-    if event.click_count > 1 and playback.is_playing { return }
-    if @is_first_tap { controls.aim_at(cell) } else { controls.set_down(cell) }
-    @is_first_tap = false
+    down = if @awaits_click { @latest } else { Touchdown {} }
+    @awaits_click = false
+    if event.click_count > 1 {
+      // A mouse's first click has already played or skipped, and the rest must do neither.
+      if not down.is_finger { return }
+
+      // Nor should a double tap skip the chain that it started.
+      if playback.is_playing and not down.began_in_show { return }
+    }
+
+    if down.is_first_tap {
+      controls.aim_at(cell)
+    } else if not down.began_in_show {
+      controls.set_down(cell)
+    } else if playback.is_playing {
+      playback.cut_short()
+    }
   }
 
   <path
@@ -75,7 +115,7 @@ view CellButton(cell: Cell) {
     aria-label={cell_label(session.current.village, cell)}
     on.pointerenter={if not event.touch { controls.aim_at(cell) }}
     on.pointerleave={if not event.touch { controls.aim_at(none) }}
-    on.pointerdown={@is_first_tap = event.touch and controls.aim != cell}
+    on.pointerdown={touch_down(event)}
     on.click={click(event)}
     on.focus={controls.aim_at(cell)}
     on.keydown.enter={press(event)}

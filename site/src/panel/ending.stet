@@ -8,8 +8,14 @@ import ../state/session
 
 live stars = session.open_level.stars(session.current.longest_chain)
 
+// The ending's buttons appear where Skip was. Stet drops the rest of a double click there for half
+// a second, but a triple click can take longer.
+fn drop_repeated_clicks(ending: HTMLElement) {
+  ending.on_click(event => if event.detail > 1 { event.stop_propagation() }, capture: true)
+}
+
 pub view Ending() {
-  <section class="ending paper" aria-label="Result">
+  <section class="ending paper" aria-label="Result" on.mount={drop_repeated_clicks(element)}>
     match session.open_level {
       :beach(_) => <EndOfDay played={session.current}/>
       :puzzle(number) => <EndOfPuzzle number={number} longest={session.current.longest_chain}/>
