@@ -179,3 +179,27 @@ test "on each kind of cell, and after leaving it either way, the keyboard sees w
   keyboard.press(each("tab", "shift+tab"))
   expect keyboard.texts(css(".shore, .panel")) == mouse.texts(css(".shore, .panel"))
 }
+
+test "an arrow with Alt, Ctrl or Meta held leaves the light where it is" {
+  tab = open_muted("/?beach=1")
+  tab.press("1")
+  for keys in ["alt+right", "ctrl+left", "meta+up"] {
+    tab.press(keys)
+    expect aimed_cell(tab) == 25
+  }
+
+  tab.press("left")
+  expect aimed_cell(tab) == 24
+}
+
+// A test can't ask whether a key was canceled, but it can see the browser act on one.
+test "Alt and Down scrolls the page, as the browser would have it, and a plain Down doesn't" {
+  tab = open_muted("/?beach=1")
+  tab.resize(360, 480)
+  tab.press("1")
+  (keys, scrolls) = each(("alt+down", true), ("down", false))
+  top = tab.bounding_box(css("h1")).y
+  tab.press(keys)
+  wait(1s)
+  expect (tab.bounding_box(css("h1")).y < top) == scrolls
+}
