@@ -203,3 +203,17 @@ test "Alt and Down scrolls the page, as the browser would have it, and a plain D
   wait(1s)
   expect (tab.bounding_box(css("h1")).y < top) == scrolls
 }
+
+test "no key that the game uses does anything to it while Alt, Ctrl or Meta is held" {
+  set_time_limit(120s)
+  held_keys = each("alt", "ctrl", "meta", "ctrl+alt")
+  tab = open_muted("/?beach=1")
+  play_at(tab, 0)
+  tab.focus(css("#cell-26"))
+  before = tab.screen()
+  arrows = Direction.all.map(direction => Text(direction.name))
+  for key in arrows + ["enter", "space"] + commands.map(command => "{command.keys}") {
+    tab.press("{held_keys}+{key}")
+    expect aimed_cell(tab) == 26 and tab.screen() == before
+  }
+}
