@@ -34,8 +34,17 @@ pub view Cells() {
   </g>
 }
 
+// Takes a key from the browser, unless it may be one of the browser's own, as Alt+Left is for Back.
+fn take_key(event: KeyEvent) -> Bool {
+  if event.alt or event.ctrl or event.meta { return false }
+  event.prevent_default()
+  true
+}
+
 // The keys carry on from the cursor, which the mouse may have taken away from the focused cell.
 fn press(event: KeyEvent) {
+  if not take_key(event) { return }
+
   // A key that's held down would skip the chain that it started, or play as soon as it had skipped.
   if event.repeat { return }
 
@@ -47,7 +56,8 @@ fn press(event: KeyEvent) {
   }
 }
 
-fn move_cursor(direction: Direction) {
+fn move_cursor(event: KeyEvent, direction: Direction) {
+  if not take_key(event) { return }
   controls.aim_at(grid.step(controls.cursor, direction))
   Window.focus("cell-{controls.cursor}")
 }
@@ -119,10 +129,10 @@ view CellButton(cell: Cell) {
     on.click={click(event)}
     on.focus={controls.aim_at(cell)}
     on.keydown.enter={press(event)}
-    on.keydown.space.prevent={press(event)}
-    on.keydown.left.prevent={move_cursor(:left)}
-    on.keydown.right.prevent={move_cursor(:right)}
-    on.keydown.up.prevent={move_cursor(:up)}
-    on.keydown.down.prevent={move_cursor(:down)}
+    on.keydown.space={press(event)}
+    on.keydown.left={move_cursor(event, :left)}
+    on.keydown.right={move_cursor(event, :right)}
+    on.keydown.up={move_cursor(event, :up)}
+    on.keydown.down={move_cursor(event, :down)}
   />
 }
