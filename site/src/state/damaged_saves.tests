@@ -139,12 +139,14 @@ test "whichever entries are damaged, the page goes on as if they alone had never
 test "nothing is saved over a damaged save until there's room to keep it" {
   tab = open_on(with_ninth_puzzle, "/?beach=1")
   tab.set_storage_full(true)
-  play_at(tab, 26)
-  expect score(tab) == "4 64 23" and tab.stored(:local, "logbook") == with_ninth_puzzle
-  expect tab.is_visible("Your changes couldn't be saved on this device.")
+  for cell in [26, 44] { play_at(tab, cell) }
+  expect score(tab) == "4 64 22" and tab.stored(:local, "logbook") == with_ninth_puzzle
+  expect notices(tab).sorted() == [one_set_aside, "Your changes couldn't be saved on this device."]
   tab.set_storage_full(false)
-  play_at(tab, 44)
-  expect score(tab) == "4 64 22" and tab.stored(:local, "logbook.unread") == with_ninth_puzzle
+  tab.click("Undo")
+  expect notices(tab).is_empty() and tab.stored(:local, "logbook.unread") == with_ninth_puzzle
+  tab.reload()
+  expect score(tab) == "4 64 23"
   tab.visit("/?beach=20270108")
   expect score(tab) == "7 1,453 0"
 }

@@ -19,6 +19,7 @@ var damaged_text: Text? = none
 
 // What could be read of that text, with any turns since then that couldn't be saved.
 var rescued = Rescued {}
+var has_unsaved_turns = false
 
 pub live records = if @damaged_text is none { @saved.value } else { @rescued.logbook }
 
@@ -27,10 +28,7 @@ pub fn record_over(seen: [Play], played: Level, next: Game) -> Bool {
   look_for_damage()
   text = copy @damaged_text else return @saved.change(it => it.record_over(seen, played, next))
   if not @rescued.logbook.record_over(seen, played, next) { return false }
-  if not save_over(text, @rescued.logbook) {
-    toasts.show("Your changes couldn't be saved on this device.", kind: :error)
-  }
-
+  @has_unsaved_turns = not save_over(text, @rescued.logbook)
   look_for_damage()
   true
 }
@@ -64,6 +62,7 @@ fn look_for_damage() {
   if newest == @damaged_text { return }
   @rescued = if newest is some(text) { rescue.salvage(text) } else { Rescued {} }
   @damaged_text = newest
+  @has_unsaved_turns = false
 }
 
 task look_on_opening { look_for_damage() }
@@ -78,7 +77,14 @@ task report_damage {
 
   // A screen reader only announces a change to the toasts' list, so that has to be painted first.
   for _ in 0..2 { _ = await Window.next_frame() }
-
-  // Unlike a plain toast, this one goes when its task stops.
-  _ = await toasts.show_with_button(notice, "OK", kind: :warning, duration: 0s)
+  await warn(notice)
 }
+
+task report_unsaved_turns {
+  run while @has_unsaved_turns
+
+  await warn("Your changes couldn't be saved on this device.")
+}
+
+// Unlike a plain toast, this one goes when the task that shows it stops.
+fn warn(text: Str) { _ = await toasts.show_with_button(text, "OK", kind: :warning, duration: 0s) }
