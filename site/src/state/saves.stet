@@ -87,4 +87,6 @@ task report_unsaved_turns {
 }
 
 // Unlike a plain toast, this one goes when the task that shows it stops.
-fn warn(text: Str) { _ = await toasts.show_with_button(text, "OK", kind: :warning, duration: 0s) }
+fn warn(text: Str) {
+  _ = await toasts.show_with_button(text, "OK", kind: :warning, duration: 0s)
+}
