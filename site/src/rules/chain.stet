@@ -1,7 +1,7 @@
 // Who takes a vacant shell, and who takes the one that they leave.
 import ./beach { Beach, ShellSize }
 import ./grid { Cell, column, row }
-import ./walking { can_reach, walking_distance, walks_from }
+import ./walking { can_reach, steps_from, walking_distance }
 
 pub const tightest_squeeze = 6
 
@@ -49,7 +49,7 @@ spec fn is_line(line: [CrabId], shell: Shell, beach: Beach, crabs: [Crab]) -> Bo
 pub fn line_up(beach: Beach, crabs: [Crab], shell: Shell) -> List<CrabId> {
   claim is_line(result, shell, beach, crabs)
 
-  walks = walks_from(beach, shell.cell)
+  steps = steps_from(beach, shell.cell)
   var line = List<CrabId>()
   for id, crab in crabs {
     invariant every other in line { other < id and may_take(crabs[other], shell, beach) }
@@ -61,7 +61,7 @@ pub fn line_up(beach: Beach, crabs: [Crab], shell: Shell) -> List<CrabId> {
       every ahead in 0..behind { line[ahead] < line[behind] }
     }
 
-    if crab.size < shell.size and walks[crab.home].steps <= walking_distance { line.push(id) }
+    if crab.size < shell.size and steps[crab.home] <= walking_distance { line.push(id) }
   }
 
   line.sorted_by(id => (-crabs[id].size, crabs[id].home))

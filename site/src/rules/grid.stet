@@ -32,6 +32,19 @@ pub fn touches(a: Cell, b: Cell) -> Bool {
 
 pub fn neighbors(cell: Cell) -> List<Cell> { cells.filter(other => touches(cell, other)) }
 
+// Each cell's neighbors, worked out once.
+pub const neighbor_lists: List<List<Cell>> = cells.map(neighbors)
+
+const are_neighbors_listed: Bool =
+  cells.all(a => { cells.all(b => neighbor_lists[a].has(b) == touches(a, b)) })
+
+pub proof fn neighbors_are_listed(cell: Cell) {
+  claim every other: Cell { neighbor_lists[cell].has(other) == touches(cell, other) }
+
+  prove are_neighbors_listed
+  prove every other: Cell { cells[other] == other }
+}
+
 pub type Direction = left | right | up | down
 
 // The next cell that way, or the same one at an edge. No cell is straight above another, so going

@@ -1,6 +1,6 @@
 // Who is within walking distance of a vacant shell.
 import ./beach { Beach, Tile }
-import ./grid { Cell, cell_count, touches }
+import ./grid { Cell, cell_count, neighbor_lists, touches }
 
 pub const walking_distance = 2
 
@@ -50,6 +50,7 @@ spec fn is_no_shortcut(walks: [Walk], beach: Beach, vacancy: Cell, from: Cell, t
 // The shortest walk to each cell. One that's out of reach has `too_far` steps.
 pub fn walks_from(beach: Beach, vacancy: Cell) -> List<Walk> {
   claim result.size == cell_count and result[vacancy].steps == 0
+  claim every end: Cell { result[end].steps <= too_far }
   claim every end: Cell {
     result[end].steps == too_far or is_real(result[end], beach, vacancy, end)
   }
@@ -64,6 +65,11 @@ pub fn walks_from(beach: Beach, vacancy: Cell) -> List<Walk> {
     decreases walks.sum(walk => Int(walk.steps))
     invariant every end: Cell {
       walks[end].steps == too_far or is_real(walks[end], beach, vacancy, end)
+    }
+
+    // No trail grows without end, so a claim can count on this returning.
+    invariant every end: Cell {
+      walks[end].trail.size + walks.sum(walk => Int(walk.steps)) <= too_far * cell_count
     }
 
     (from, to) = find_shortcut(walks, beach, vacancy) else return walks
@@ -101,6 +107,74 @@ fn find_shortcut(walks: [Walk], beach: Beach, vacancy: Cell) -> (Cell, Cell)? {
 
 pub fn can_reach(beach: Beach, home: Cell, vacancy: Cell) -> Bool {
   walks_from(beach, vacancy)[home].steps <= walking_distance
+}
+
+// Whether going by way of `from` saves no steps to any of its neighbors.
+spec fn is_settled(steps: [Size], beach: Beach, vacancy: Cell, from: Cell) -> Bool {
+  require steps.size == cell_count
+
+  every to: Cell {
+    if touches(from, to) { steps[to] <= steps[from] + toll(beach, vacancy, from) }
+  }
+}
+
+// The steps of `walks_from` without its trails, and quick enough to try thousands of chains.
+pub fn steps_from(beach: Beach, vacancy: Cell) -> List<Size> {
+  claim result.size == cell_count
+  claim every home: Cell {
+    (result[home] <= walking_distance) == can_reach(beach, home, vacancy)
+  }
+
+  spec walks = walks_from(beach, vacancy)
+  var steps = List<Size>.filled(cell_count, too_far), pending: List<Cell> = [vacancy]
+  steps[vacancy] = 0
+  while pending.pop() is some(from) {
+    decreases (steps.sum(it => Int(it)), pending.size)
+    invariant steps.size == cell_count and steps[vacancy] == 0
+    invariant every cell: Cell { walks[cell].steps <= steps[cell] <= too_far }
+    invariant every cell: Cell { pending.has(cell) or is_settled(steps, beach, vacancy, cell) }
+
+    proof grid.neighbors_are_listed(from)
+    spec before = steps
+    spec waiting = pending
+    onward = steps[from] + toll(beach, vacancy, from)
+    for done, to in neighbor_lists[from] {
+      invariant steps.size == cell_count and steps[from] == before[from]
+      invariant every cell: Cell { walks[cell].steps <= steps[cell] <= before[cell] }
+      invariant every cell: Cell { steps[cell] == before[cell] or pending.has(cell) }
+      invariant every cell in waiting { pending.has(cell) }
+      invariant every cell in neighbor_lists[from][..done] { steps[cell] <= onward }
+      invariant steps.sum(it => Int(it)) + pending.size <= before.sum(it => Int(it)) + waiting.size
+
+      if onward >= steps[to] { continue }
+      steps[to] = onward
+      pending.push(to)
+    }
+  }
+
+  prove every home: Cell { steps[home] <= walks[home].steps } by {
+    if walks[home].steps < too_far {
+      no_trail_is_shorter(steps, beach, vacancy, walks[home].trail, home)
+    }
+  }
+
+  steps
+}
+
+proof fn no_trail_is_shorter(
+  steps: [Size],
+  beach: Beach,
+  vacancy: Cell,
+  trail: [Cell],
+  home: Cell,
+) {
+  require steps.size == cell_count and steps[vacancy] == 0 and leads(trail, vacancy, home)
+  require every cell: Cell { is_settled(steps, beach, vacancy, cell) }
+  claim steps[home] <= steps_along(beach, vacancy, trail)
+
+  if trail.last() is some(last) {
+    no_trail_is_shorter(steps, beach, vacancy, trail[..trail.size - 1], last)
+  }
 }
 
 // The tolls and the walking distance add up to the rule that players are told.

@@ -35,3 +35,9 @@ test "the way back is as long as the way there" (tiles: List<(Cell, Tile)>, home
     expect walks_from(beach, cell)[home].steps == there[cell].steps
   }
 }
+
+test "the quick count of steps agrees with the walks" (tiles: List<(Cell, Tile)>, vacancy: Cell) {
+  var beach = bare_beach()
+  for (cell, tile) in tiles { beach[cell] = tile }
+  expect steps_from(beach, vacancy) == walks_from(beach, vacancy).map(walk => walk.steps)
+}
