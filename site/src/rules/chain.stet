@@ -52,6 +52,7 @@ pub fn line_up(beach: Beach, crabs: [Crab], shell: Shell) -> List<CrabId> {
   steps = steps_from(beach, shell.cell)
   var line = List<CrabId>()
   for id, crab in crabs {
+    invariant line.size <= id
     invariant every other in line { other < id and may_take(crabs[other], shell, beach) }
     invariant every other in 0..id {
       if may_take(crabs[other], shell, beach) { line.has(other) }
@@ -112,6 +113,7 @@ pub fn find_chain(beach: Beach, crabs: [Crab], first: Shell) -> List<Move> {
     decreases vacant.size
     invariant every i in 0..moves.size { is_fair(moves[i], beach, crabs) }
     invariant vacant == left_vacant(crabs, first, moves)
+    invariant moves.size + vacant.size <= first.size
     invariant every move in moves { crabs[move.crab].size >= vacant.size }
 
     // The next mover is smaller than the vacancy, so it can't be one of those.

@@ -2,7 +2,7 @@
 import ./game { Game, Play }
 
 // A spec function can't call `Game.play` itself, since that edits its game.
-fn after(take game: Game, play: Play) -> Game? {
+pub fn after(take game: Game, play: Play) -> Game? {
   _ = try game.play(play)
   game
 }

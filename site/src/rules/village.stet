@@ -74,6 +74,9 @@ pub fn Village.place(edit self, cell: Cell, tile: Tile) -> List<Move> {
   claim @crabs.size >= old @crabs.size
   claim every id, crab in old @crabs { @crabs[id].size >= crab.size }
 
+  // There's no more than a crab to a cell, so there's always room in the list for a newcomer.
+  proof pigeonhole_in_range(@crabs, crab => Int(crab.home), 0, grid.cell_count)
+
   if not @is_open(cell) { fail Occupied { cell } }
   @beach[cell] = tile
   var moves = List<Move>()
@@ -118,7 +121,7 @@ fn rehouse(edit crabs: List<Crab>, beach: Beach, first: Shell, moves: [Move]) {
   proved require beach[first.cell] == Tile.shell(first.size)
   proved require every crab in crabs { crab.home != first.cell }
   proved require is_chain(moves, beach, crabs, first)
-  proved require nobody_moves_twice(moves)
+  proved require nobody_moves_twice(moves) and crabs.size <= grid.cell_count
   claim all_have_shells(beach, crabs) and none_share(crabs)
   claim have_moved(crabs, old crabs, moves)
   claim every id, crab in crabs { crab.squeeze == squeeze_kept(id, old crabs, moves) }

@@ -131,6 +131,7 @@ pub fn steps_from(beach: Beach, vacancy: Cell) -> List<Size> {
   while pending.pop() is some(from) {
     decreases (steps.sum(it => Int(it)), pending.size)
     invariant steps.size == cell_count and steps[vacancy] == 0
+    invariant steps.sum(it => Int(it)) + pending.size <= too_far * cell_count
     invariant every cell: Cell { walks[cell].steps <= steps[cell] <= too_far }
     invariant every cell: Cell { pending.has(cell) or is_settled(steps, beach, vacancy, cell) }
 
