@@ -17,6 +17,7 @@
   --driftwood: #dcc496;
   --coral: #c63d20;
   --teal: #0d7285;
+  --plum: #74399b;
   --gold: #f5b324;
 }
 

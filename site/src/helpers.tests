@@ -29,6 +29,19 @@ pub fn open_saved(level: Level, game: Game) -> BrowserTab {
   tab
 }
 
+// Rows and cells are counted from 1, as a player would count them.
+pub fn cell_at(row: Int, place: Int) -> Cell { Cell((row - 1) * 15 / 2 + place - 1) }
+
+pub fn point_at(tab: BrowserTab, cell: Cell) { tab.hover(css("#cell-{cell}")) }
+
+// The words of the marks of this class, and the cell that each is on.
+pub fn marks(tab: BrowserTab, class: Str) -> List<(Text, Cell)> {
+  if tab.count(css(".{class}")) == 0 { return [] }
+  at = tab.attribute(css(".{class}"), "transform")
+  cell = grid.cells.first_where(it => at == center(it).translate()) else panic("not on a cell")
+  tab.texts(css(".{class}")).map(words => (words, cell))
+}
+
 pub fn click_cell(tab: BrowserTab, cell: Int) { tab.click(css("#cell-{cell}")) }
 
 // Plays the piece in hand, without waiting for the crabs.

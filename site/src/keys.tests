@@ -9,7 +9,8 @@ test "a turn can be played and undone with the keyboard alone, and is announced"
   tab.press("3")
   tab.press("right")
   expect held(tab) == "Whelk 7" and tab.is_focused(css("#cell-26"))
-  expect tab.texts(css(".announcer")) == ["Whelk 7 here: a chain of 4"]
+  expect tab.texts(css(".announcer"))
+    == ["Whelk 7 here: a chain of 4. Next turn: a chain of 4, with Top shell 6. Row 5, cell 4."]
   key = each("enter", "space")
   tab.press(key)
   tab.press(key)

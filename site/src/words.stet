@@ -6,6 +6,7 @@ import ./rules/chain { CrabId }
 import ./rules/game { Turn }
 import ./rules/grid { Cell, column, distance, row }
 import ./rules/level { Level }
+import ./rules/outlook { Outlook }
 import ./rules/rescue { Loss }
 import ./rules/village { Village }
 
@@ -36,8 +37,10 @@ pub fn tile_name(tile: Tile) -> Text {
   }
 }
 
+pub fn place_name(cell: Cell) -> Text { "Row {row(cell) + 1}, cell {column(cell) / 2 + 1}" }
+
 pub fn cell_label(village: Village, cell: Cell) -> Text {
-  place = "Row {row(cell) + 1}, cell {column(cell) / 2 + 1}"
+  place = place_name(cell)
   id = village.resident(cell) else return "{place}: {tile_name(village.beach[cell])}"
   crab = village.crabs[id]
   "{place}: {crab_name(id)}, size {crab.size}, squeeze {crab.squeeze}"
@@ -62,6 +65,14 @@ pub fn outcome(turn: Turn) -> Text {
 
   fed = turn.before.crabs.count(crab => food(turn.tile, distance(turn.play.cell, crab.home)) > 0)
   "food for {fed.with_noun("crab", "crabs")}"
+}
+
+pub fn next_turn(outlook: Outlook) -> Text? {
+  match outlook {
+    :last_turn => none
+    :no_chain => "Next turn: no chain."
+    :chain(best) => "Next turn: a chain of {best.length}, with {tile_name(:shell(best.shell.size))}."
+  }
 }
 
 pub fn loss_notice(loss: Loss) -> Text? {

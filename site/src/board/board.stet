@@ -5,7 +5,7 @@ import ../state/session
 import ./cells { Cells }
 import ./crowd { Crowd }
 import ./geometry { board_height, board_width, center }
-import ./preview { Ghost, Marks, Suggestion }
+import ./preview { Ghost, Marks, Suggestion, Then }
 import ./scenery { Scenery }
 import ./script { Scene }
 
@@ -24,7 +24,10 @@ pub view Board() {
         scene={playback.scene else Scene { crabs: @village.crabs }}
         is_asleep={playback.shown_game.is_over()}
       />
-      if controls.forecast is some(turn) { <Marks turn={turn}/> }
+      if controls.forecast is some(turn) {
+        <Marks turn={turn}/>
+        if controls.outlook is some(:chain(best)) { <Then prospect={best} turn={turn}/> }
+      }
       if playback.cheered is some(turn) {
         <g transform="translate({board_width / 2.0} 110)">
           <g class="cheer">

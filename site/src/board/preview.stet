@@ -1,7 +1,8 @@
 // What would happen if the piece in hand were set down where the player is pointing.
 import ../rules/beach { food }
 import ../rules/game { Turn }
-import ../rules/grid { distance }
+import ../rules/grid { distance, row }
+import ../rules/outlook { Prospect }
 import ./geometry { Point, board_width, center, route }
 import ./scenery { lane_network }
 import ./tile_art { Lane, TileArt }
@@ -36,7 +37,7 @@ const label_margin = 74.0
 view Labels(turn: Turn) {
   live middle = center(turn.play.cell)
   live at = Point { ..@middle, x: @middle.x.clamp(label_margin, board_width - label_margin) }
-  live side = if is_approached_from_below(turn) { -1.0 } else { 1.0 }
+  live side = label_side(turn)
 
   if turn.tile is :shell(_) {
     <Tag at={@at} drop={42.0 * @side} words={"Chain {turn.moves.size}"} class="length"/>
@@ -49,10 +50,26 @@ view Labels(turn: Turn) {
   />
 }
 
+fn label_side(turn: Turn) -> F64 {
+  if is_approached_from_below(turn) { -1.0 } else { 1.0 }
+}
+
 fn is_approached_from_below(turn: Turn) -> Bool {
   move = turn.moves.first() else return false
   points = route(turn.after.beach, turn.before.crabs[move.crab].home, move.into.cell)
   points[points.size - 2].y > center(move.into.cell).y
+}
+
+// Where next turn's chain would start. The tag keeps away from the labels of the play itself, and
+// leaves the middle of its cell for "Try here" or an arrow.
+pub view Then(prospect: Prospect, turn: Turn) {
+  live rows_down = row(prospect.shell.cell) - row(turn.play.cell)
+  live side = if @rows_down == 0 { -label_side(turn) } else { F64(@rows_down.clamp(-1, 1)) }
+
+  <g class="then" transform={center(prospect.shell.cell).translate()}>
+    <circle r="42"/>
+    <Tag at={Point { x: 0.0, y: 0.0 }} drop={33.0 * @side} words={"Then {prospect.length}"}/>
+  </g>
 }
 
 pub view Suggestion(at: Point) {

@@ -1,5 +1,6 @@
 import test_tabs { BrowserTab, css, open_blank_tab, open_tab }
-import ../helpers { play_at, score }
+import ../helpers { cell_at, marks, open_muted, play_at, point_at, score }
+import ../rules/grid
 
 with test_tabs
 
@@ -95,4 +96,46 @@ test "a finger looks with one tap, and plays with a second on the same cell" {
   tab.tap(css("#cell-26"))
   tab.tap("Skip")
   expect score(tab) == "4 64 23"
+}
+
+test "a shell's preview, and a lane's, say what the next turn could bring and mark where" {
+  tab = open_muted("/?beach=1")
+  point_at(tab, cell_at(4, 5))
+  expect tab.texts(css(".next-turn")) == ["Next turn: a chain of 4, with Top shell 6."]
+  expect marks(tab, "then") == [("Then 4", cell_at(5, 4))]
+  play_at(tab, cell_at(4, 5))
+  expect marks(tab, "then").is_empty() and tab.count(css(".next-turn")) == 0
+
+  tab.click("Piece 1: Lane")
+  point_at(tab, cell_at(5, 4))
+  expect tab.texts(css(".next-turn")) == ["Next turn: a chain of 5, with Whelk 7."]
+  expect marks(tab, "then") == [("Then 5", cell_at(5, 5))]
+  expect tab.texts(css(".announcer"))
+    == ["Lane here: a new lane. Next turn: a chain of 5, with Whelk 7. Row 5, cell 5."]
+  point_at(tab, cell_at(6, 8))
+  expect tab.texts(css(".next-turn")) == ["Next turn: a chain of 4, with Top shell 6."]
+}
+
+test "a puzzle's preview looks ahead too, except on the last turn" {
+  tab = open_muted("/?puzzle=4")
+  tab.click("Piece 2: Whelk 7")
+  point_at(tab, cell_at(1, 1))
+  expect tab.texts(css(".next-turn")) == ["Next turn: no chain."] and marks(tab, "then").is_empty()
+  expect tab.texts(css(".announcer")) == ["Whelk 7 here: a chain of 4. Next turn: no chain."]
+
+  tab.click("Piece 1: Pool")
+  point_at(tab, cell_at(3, 4))
+  expect tab.texts(css(".next-turn")) == ["Next turn: a chain of 5, with Whelk 7."]
+  expect marks(tab, "then") == [("Then 5", cell_at(1, 1))]
+
+  play_at(tab, cell_at(3, 4))
+  point_at(tab, cell_at(1, 1))
+  expect tab.texts(css(".announcer")) == ["Whelk 7 here: a chain of 5"]
+  expect tab.count(css(".next-turn")) == 0 and marks(tab, "then").is_empty()
+}
+
+test "looking ahead from every cell saves nothing" {
+  tab = open_muted("/?beach=1")
+  for cell in grid.cells { point_at(tab, cell) }
+  expect tab.stored_keys(:local) == ["muted"] and score(tab) == "0 0 24"
 }

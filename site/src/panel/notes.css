@@ -6,3 +6,4 @@ ol { margin: 0; padding-left: 1.6rem }
 small { float: right; color: var(--faint-ink) }
 .sum { padding-top: 0.3rem; border-top: 1px dashed var(--driftwood); text-align: right }
 .invitation, .sum { color: var(--teal); font-weight: 700 }
+.next-turn { color: var(--plum); font-weight: 700 }

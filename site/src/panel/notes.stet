@@ -6,7 +6,9 @@ import ../rules/village { Village }
 import ../state/controls
 import ../state/playback
 import ../state/session
-import ../words { crab_name, outcome, tile_help, tile_name }
+import ../words { crab_name, next_turn, outcome, place_name, tile_help, tile_name }
+
+live next_turn_line = next_turn(controls.outlook else :last_turn)
 
 pub view Notes() {
   live game = session.current
@@ -19,7 +21,9 @@ pub view Notes() {
       </div>
       <p>{scene.caption}</p>
     } else if controls.forecast is some(turn) {
-      <Report turn={turn} lead="Here"/>
+      <Report turn={turn} lead="Here">
+        if @next_turn_line is some(line) { <p class="next-turn">{line}</p> }
+      </Report>
       if turn.tile is not :shell(_) { <p>{tile_help(turn.tile)}</p> }
     } else if controls.aim is some(cell) and @game.village.resident(cell) is some(id) {
       <AboutCrab village={@game.village} id={id}/>
@@ -44,6 +48,8 @@ pub view Announcer() {
   <p class="announcer sr-only" role="status">
     if controls.forecast is some(turn) {
       "{tile_name(turn.tile)} here: {outcome(turn)}"
+      if @next_turn_line is some(line) { ". {line}" }
+      if controls.outlook is some(:chain(best)) { " {place_name(best.shell.cell)}." }
     } else if session.current.turns.last() is some(turn) {
       "Turn {session.current.turns.size}: {outcome(turn)}"
       if session.current.is_over() { ". The game is over." }
@@ -66,8 +72,10 @@ view AboutCrab(village: Village, id: CrabId) {
   <p>"The green cells are within walking distance."</p>
 }
 
-view Report(turn: Turn, lead: Str) {
+// The children come before the moves, since a long list may run off a small screen.
+view Report(turn: Turn, lead: Str, children: view() = view() {}) {
   <h3>"{lead}: {outcome(turn)}"</h3>
+  children()
   if not turn.moves.is_empty() {
     <ol>
       for move in turn.moves key move.crab {

@@ -2,6 +2,7 @@
 import widgets/dialog
 import ../rules/game { Play, Turn }
 import ../rules/grid { Cell }
+import ../rules/outlook { Outlook, look_ahead }
 import ./playback
 import ./session
 
@@ -17,6 +18,12 @@ pub var cursor: Cell = 25
 
 pub live forecast: Turn? = if @aim is some(cell) and not playback.is_playing {
   session.current.forecast(Play { card: @card, cell })
+} else {
+  none
+}
+
+pub live outlook: Outlook? = if @forecast is some(turn) {
+  look_ahead(session.current, turn.play)
 } else {
   none
 }
