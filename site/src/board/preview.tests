@@ -139,3 +139,15 @@ test "looking ahead from every cell saves nothing" {
   for cell in grid.cells { point_at(tab, cell) }
   expect tab.stored_keys(:local) == ["muted"] and score(tab) == "0 0 24"
 }
+
+test "a crab who beats a bigger one is marked as cutting in, before the turn and after it" {
+  tab = open_muted("/?puzzle=4")
+  tab.click("Piece 2: Whelk 7")
+  point_at(tab, cell_at(1, 1))
+  moves = tab.texts(css(".notes li"))
+  expect tab.texts(css(".notes li b")) == ["Pip 6 → 7", "Mabel 5 → 6", "Otto 4 → 5", "Nori 1 → 4"]
+  expect tab.texts(css(".cuts-in")) == ["cuts in ahead of Basil"]
+  expect moves[3] == "Nori 1 → 4 2 in line, squeeze 6 cuts in ahead of Basil"
+  play_at(tab, cell_at(1, 1))
+  expect tab.is_visible("Last turn: a chain of 4") and tab.texts(css(".notes li")) == moves
+}

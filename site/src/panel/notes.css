@@ -7,3 +7,4 @@ small { float: right; color: var(--faint-ink) }
 .sum { padding-top: 0.3rem; border-top: 1px dashed var(--driftwood); text-align: right }
 .invitation, .sum { color: var(--teal); font-weight: 700 }
 .next-turn { color: var(--plum); font-weight: 700 }
+.cuts-in { display: block; clear: both; color: var(--coral); font-size: 0.8rem }

@@ -86,6 +86,9 @@ view Report(turn: Turn, lead: Str, children: view() = view() {}) {
             if move.line.size > 1 { "{move.line.size} in line, " }
             "squeeze {crab.squeeze}"
           </small>
+          if move.passed_over(turn.before.crabs) is some(bigger) {
+            <em class="cuts-in">" cuts in ahead of {crab_name(bigger)}"</em>
+          }
         </li>
       }
     </ol>

@@ -71,6 +71,20 @@ pub fn line_up(beach: Beach, crabs: [Crab], shell: Shell) -> List<CrabId> {
 // A tie goes to whoever is ahead in the line.
 fn most_cramped(crabs: [Crab], line: [CrabId]) -> CrabId? { line.max_by(id => crabs[id].squeeze) }
 
+// Whom the mover cuts in ahead of, if it beats a bigger crab.
+pub fn Move.passed_over(self, crabs: [Crab]) -> CrabId? {
+  require @crab < crabs.size and @line.all(id => id < crabs.size)
+  claim (result is none) == every id in @line { crabs[id].size <= crabs[@crab].size }
+
+  // That's the biggest in the line, or the first by rows of those.
+  claim if result is some(bigger) {
+    @line.has(bigger) and every id in @line { has_precedence(crabs[bigger], crabs[id]) }
+  }
+
+  front = try @line.min_by(id => (-crabs[id].size, crabs[id].home))
+  if crabs[front].size > crabs[@crab].size { front } else { none }
+}
+
 // The shell that's vacant once `moves` have been made, if `first` was vacant before them.
 pub spec fn left_vacant(crabs: [Crab], first: Shell, moves: [Move]) -> Shell {
   if moves.last() is some(move) { crabs[move.crab].shell() } else { first }

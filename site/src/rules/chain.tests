@@ -40,3 +40,16 @@ test "a crab that doesn't fit or can't reach is passed over, however cramped" {
 }
 
 test "an empty beach has no chain" { expect chain_among([], 18, 12).is_empty() }
+
+fn first_passed_over(residents: [(Cell, ShellSize, Squeeze)]) -> CrabId? {
+  crabs = residents.map(it => Crab { home: it.0, size: it.1, squeeze: it.2 })
+  chain_among(residents, 18, 8)[0].passed_over(crabs)
+}
+
+test "a crab cuts in ahead of the biggest that it beats, or the first by rows of those" {
+  expect first_passed_over([(17, 1, 6), (10, 3, 1), (25, 4, 1), (19, 4, 1)]) == 3
+}
+
+test "beating a crab of the same size, or a smaller one, isn't cutting in" {
+  expect first_passed_over([(17, 4, 1), (19, 4, 6), (10, 2, 5)]) is none
+}
