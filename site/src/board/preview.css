@@ -1,12 +1,15 @@
 .ghost-piece { opacity: 0.75 }
 
-.arrow { translate: 5px -9px; fill: none; stroke-linecap: round; stroke-linejoin: round }
+.arrow, .arrow-number { translate: 5px -9px }
+.arrow { fill: none; stroke-linecap: round; stroke-linejoin: round }
 .halo { stroke: white; stroke-width: 11 }
 .shaft { stroke: var(--teal); stroke-width: 6 }
 .head { fill: var(--teal); stroke: white; stroke-width: 5; paint-order: stroke }
 
 rect { stroke: white; stroke-width: 2 }
 text { fill: white; font-size: 18px; font-weight: 800; text-anchor: middle }
+.arrow-number circle { fill: var(--teal); stroke: white; stroke-width: 2.5 }
+.arrow-number text { font-size: 16px; letter-spacing: -1px }
 .length { fill: var(--teal) }
 .meal { fill: #2b7a3f }
 .tap-again { fill: var(--ink) }
@@ -18,7 +21,7 @@ text { fill: white; font-size: 18px; font-weight: 800; text-anchor: middle }
 }
 
 @media (width < 36rem) {
-  :is(.length, .tap-again, .then g) > * { scale: 1.35 }
+  :is(.length, .tap-again, .then g, .arrow-number) > * { scale: 1.35 }
 }
 
 .suggestion text { fill: var(--teal) }

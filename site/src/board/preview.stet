@@ -6,6 +6,7 @@ import ../rules/outlook { Prospect }
 import ./geometry { Point, board_width, center, route }
 import ./scenery { lane_network }
 import ./tile_art { Lane, TileArt }
+import ./tracks { side_by_side }
 
 // This is drawn under the scenery, and the marks are drawn over the crabs.
 pub view Ghost(turn: Turn) {
@@ -19,8 +20,18 @@ pub view Ghost(turn: Turn) {
 }
 
 pub view Marks(turn: Turn) {
-  for move in turn.moves key move.crab {
-    <Arrow points={route(turn.after.beach, turn.before.crabs[move.crab].home, move.into.cell)}/>
+  live routes = side_by_side(turn.moves.map(move => {
+    route(turn.after.beach, turn.before.crabs[move.crab].home, move.into.cell)
+  }))
+
+  for i, points in @routes key i { <Arrow points={points}/> }
+
+  // The numbers come after all of the arrows, so that no arrow hides one.
+  for i, points in @routes key i {
+    <g class="arrow-number" transform={tail_of(points).translate()}>
+      <circle r="12"/>
+      <text y="5.5">"{i + 1}"</text>
+    </g>
   }
   for crab in turn.before.crabs key crab.home {
     extra = food(turn.tile, distance(turn.play.cell, crab.home))
@@ -83,8 +94,10 @@ pub view Suggestion(at: Point) {
 // An arrow stops this far short of each shell's center, to leave its number clear.
 const arrow_gap = 32.0
 
+fn tail_of(points: [Point]) -> Point { points[0].toward(points[1], arrow_gap) }
+
 pub view Arrow(points: List<Point>) {
-  live tail = points[0].toward(points[1], arrow_gap)
+  live tail = tail_of(points)
   live bend = points[points.size - 2]
   live tip = points[points.size - 1].toward(@bend, arrow_gap)
   live shaft = "M" + ([@tail] + points[1..points.size - 1] + [@tip]).map(it => it.pair()).join("L")

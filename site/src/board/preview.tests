@@ -1,6 +1,7 @@
 import test_tabs { BrowserTab, css, open_blank_tab, open_tab }
-import ../helpers { cell_at, marks, open_muted, play_at, point_at, score }
+import ../helpers { cell_at, marks, open_muted, open_saved, play_at, point_at, score }
 import ../rules/grid
+import ../rules/outlook { played_for }
 
 with test_tabs
 
@@ -150,4 +151,28 @@ test "a crab who beats a bigger one is marked as cutting in, before the turn and
   expect moves[3] == "Nori 1 → 4 2 in line, squeeze 6 cuts in ahead of Basil"
   play_at(tab, cell_at(1, 1))
   expect tab.is_visible("Last turn: a chain of 4") and tab.texts(css(".notes li")) == moves
+}
+
+test "the arrows are numbered as the moves are listed, each beside the crab that it starts from" {
+  tab = open_muted("/?beach=1")
+  point_at(tab, cell_at(4, 5))
+  expect tab.texts(css(".arrow-number")) == ["1", "2", "3", "4"]
+
+  // Those are Pip, Mabel, Otto and Nori.
+  for i, tail in ["392.0 328.0", "292.0 328.0", "225.9 387.3", "142.0 415.0"] {
+    expect tab.attribute(css(".arrow-number", text: "{i + 1}"), "transform") == "translate({tail})"
+  }
+}
+
+test "arrows that cross the same cell are drawn apart there" {
+  tab = open_saved(:beach(17), played_for(14, :beach(17), 1))
+  tab.click(css(".piece:nth-child(4)"))
+  point_at(tab, 20)
+  var corners = List<Text>()
+  for nth in 1..=6 {
+    shaft = tab.attribute(css(":nth-child({nth} of .arrow) .shaft"), "d") else panic("no arrow")
+    corners.append(shaft[1..].split('L').list().map(corner => Text(corner)))
+  }
+
+  expect corners.size > 12 + 3 and Set.of(corners).size == corners.size
 }
