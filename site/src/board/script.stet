@@ -4,9 +4,8 @@ import ../rules/game { Turn }
 import ../rules/grid { Cell, row }
 import ../rules/village { have_moved }
 import ../words { crab_name }
-import ./geometry { Point, board_width, center, route }
-
-const line_spacing = 78.0
+import ./geometry { Point, center, route }
+import ./plank { places_in_line }
 
 // A crab that's out of its shell.
 pub data Walker { key id: CrabId, path: List<Point> }
@@ -78,7 +77,9 @@ fn walk_in(stage: Scene, turn: Turn, move: Move) -> Scene {
 
 // The crabs gather. Then one moves in, and the rest go home by the way that they came.
 fn line_up(stage: Scene, turn: Turn, move: Move) -> List<Scene> {
-  line = places_in_line(move.into.cell, move.line.size)
+  in_line = move.line.map(id => stage.crabs[id].home)
+  at_home = stage.crabs.map(crab => crab.home).filter(home => not in_line.has(home))
+  line = places_in_line(move.into.cell, move.line.size, at_home)
   var coming = List<Walker>(), going = List<Walker>()
   for place, id in move.line {
     var path = way_to_shell(turn, move, id)
@@ -102,15 +103,6 @@ fn why_chosen(turn: Turn, move: Move) -> Str {
   crabs = turn.before.crabs
   as_cramped = move.line.count(id => crabs[id].squeeze == crabs[move.crab].squeeze)
   if as_cramped > 1 { "wins the tie" } else { "is the most cramped" }
-}
-
-// The line forms below the shell, unless that would put it off the beach.
-fn places_in_line(vacancy: Cell, count: Size) -> List<Point> {
-  spacing = min(line_spacing, (board_width - 2.0 * line_spacing) / F64(count))
-  length = spacing * F64(count - 1)
-  left = (center(vacancy).x - length / 2.0).clamp(line_spacing, board_width - line_spacing - length)
-  y = center(vacancy).y + if row(vacancy) < 6 { 64.0 } else { -104.0 }
-  List.filled_by(count, place => Point { x: left + spacing * F64(place), y })
 }
 
 fn come_ashore(stage: Scene, turn: Turn) -> Scene {

@@ -5,10 +5,10 @@ import ../rules/game { Game, Play }
 import ../rules/grid { cells, touches }
 import ../rules/level { Level }
 import ../rules/village { Village }
-import ./geometry { board_height }
+import ./geometry { board_height, board_width }
 
 test "any line fits on the beach" {
-  for place in places_in_line(each(0, 7, 14, 44, 45, 51), each(2, 5, 24)) {
+  for place in places_in_line(each(0, 7, 14, 44, 45, 51), each(2, 5, 24), []) {
     expect 40.0 < place.x < board_width - 40.0 and 40.0 < place.y < board_height - 50.0
   }
 }

@@ -35,7 +35,7 @@ test "a long line is drawn with the biggest on the left, and its winner's dots a
   click_cell(tab, 40)
   wait(600ms)
   expect tab.is_visible("6 crabs line up for size 10.")
-  for (size, x) in [(8, 165), (7, 243), (6, 321), (4, 399), (3, 477), (1, 555)] {
+  for (size, x) in [(8, 115), (7, 193), (6, 271), (4, 349), (3, 427), (1, 505)] {
     expect tab.attribute(css(".crab.out", text: "{size}"), "transform") == "translate({x}.0 566.0)"
   }
 
