@@ -71,7 +71,8 @@ pub fn next_turn(outlook: Outlook) -> Text? {
   match outlook {
     :last_turn => none
     :no_chain => "Next turn: no chain."
-    :chain(best) => "Next turn: a chain of {best.length}, with {tile_name(:shell(best.shell.size))}."
+    :chain(best) =>
+      "Next turn: a chain of {best.length}, with {tile_name(:shell(best.shell.size))}."
   }
 }
 

@@ -4,8 +4,10 @@ import time
 import ./day
 import ./game { Game, Play }
 import ./grid { Cell }
+import ./hint
 import ./history
 import ./puzzles { Puzzle, puzzles }
+import ./solver
 
 pub const puzzle_count = puzzles.size
 
@@ -72,6 +74,33 @@ pub fn Level.suggestion(self, game: Game, card: Size) -> Cell? {
   turn = try game.forecast(Play { card, cell: best })
   if self is :puzzle(number) and turn.moves.size < puzzle(number).goal { return none }
   best
+}
+
+// A beach may have no chain in sight, and a puzzle may need some turns undone.
+pub type Advice = play(Play) | no_chain | undo(Size)
+
+pub fn Level.hint(self, game: Game) -> Advice {
+  require not game.is_over()
+  claim if self is :beach(_) {
+    if hint.on_beach(game) is some(play) {
+      result == Advice.play(play)
+    } else {
+      result == :no_chain
+    }
+  }
+
+  claim if self is :puzzle(number) {
+    if solver.first_step(game, puzzle(number).goal) is some(play) {
+      result == Advice.play(play)
+    } else {
+      result is :undo(_)
+    }
+  }
+
+  :puzzle(number) = self else return :play(hint.on_beach(game) else return :no_chain)
+  goal = puzzle(number).goal
+  if solver.first_step(game, goal) is some(play) { return :play(play) }
+  :undo(solver.turns_to_undo(@start(), game.plays(), goal) else panic("a puzzle has no solution"))
 }
 
 fn Level.start(self) -> Game {

@@ -139,6 +139,7 @@ pub fn steps_from(beach: Beach, vacancy: Cell) -> List<Size> {
     spec before = steps
     spec waiting = pending
     onward = steps[from] + toll(beach, vacancy, from)
+    if onward >= too_far { continue }
     for done, to in neighbor_lists[from] {
       invariant steps.size == cell_count and steps[from] == before[from]
       invariant every cell: Cell { walks[cell].steps <= steps[cell] <= before[cell] }
