@@ -13,6 +13,8 @@ import ./panel/scoreboard { Scoreboard }
 import ./rules/day { Tide, tide_after }
 import ./rules/level
 import ./sea { Sea }
+import ./state/hint_counts
+import ./state/hints
 import ./state/playback
 import ./state/session
 import ./state/sound { Speaker, WebAudio }
@@ -22,6 +24,11 @@ with Speaker = WebAudio {}
 
 // Starting over can't be undone, so no button or key may clear a beach without asking.
 claim before session.start_over(cleared) { dialog.confirm returned true or cleared is :puzzle(_) }
+
+// A beach's hint is marked only once it has been counted.
+claim before hints.mark(played, _) {
+  if played is :beach(number) { hint_counts.spend(number) returned true }
+}
 
 type Dialog = levels | help
 

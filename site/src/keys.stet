@@ -1,8 +1,9 @@
 // The keyboard's shortcuts. The arrow keys belong to the cells.
 import widgets/shortcuts { Command }
 import ./state/controls
+import ./state/hints
 
-pub type Shortcut = hold(Size) | undo
+pub type Shortcut = hold(Size) | undo | hint
 
 pub const commands: List<Command<Shortcut>> = [
   Command { id: Shortcut.hold(0), label: "First piece", keys: "1" },
@@ -10,6 +11,7 @@ pub const commands: List<Command<Shortcut>> = [
   Command { id: Shortcut.hold(2), label: "Third piece", keys: "3" },
   Command { id: Shortcut.hold(3), label: "Fourth piece", keys: "4" },
   Command { id: Shortcut.undo, label: "Undo", keys: "u" },
+  Command { id: Shortcut.hint, label: "Hint", keys: "h" },
 ]
 
 var listener = shortcuts.Listener()
@@ -23,6 +25,7 @@ pub fn press(event: KeyEvent) {
       Window.focus("cell-{controls.cursor}")
     }
     some(:undo) => controls.undo()
+    some(:hint) => hints.ask()
     none => {}
   }
 }

@@ -1,11 +1,12 @@
 // The beach, drawn in layers.
 import ../state/controls
+import ../state/hints
 import ../state/playback
 import ../state/session
 import ./cells { Cells }
 import ./crowd { Crowd }
 import ./geometry { board_height, board_width, center }
-import ./preview { Ghost, Marks, Suggestion, Then }
+import ./preview { Ghost, HintMark, Marks, Suggestion, Then }
 import ./scenery { Scenery }
 import ./script { Scene }
 
@@ -16,7 +17,7 @@ pub view Board() {
     <Cells/>
     <g aria-hidden="true">
       if controls.forecast is some(turn) { <Ghost turn={turn}/> }
-      if controls.suggestion is some(cell) and controls.aim != cell {
+      if hints.marked is none and controls.suggestion is some(cell) and controls.aim != cell {
         <Suggestion at={center(cell)}/>
       }
       <Scenery beach={@village.beach}/>
@@ -28,6 +29,7 @@ pub view Board() {
         <Marks turn={turn}/>
         if controls.outlook is some(:chain(best)) { <Then prospect={best} turn={turn}/> }
       }
+      if hints.marked is some(play) { <HintMark cell={play.cell} preview={controls.forecast}/> }
       if playback.cheered is some(turn) {
         <g transform="translate({board_width / 2.0} 110)">
           <g class="cheer">

@@ -3,6 +3,7 @@ import ../rules/beach { food }
 import ../rules/grid { Cell, Direction, distance }
 import ../rules/walking { walking_distance, walks_from }
 import ../state/controls
+import ../state/hints
 import ../state/playback
 import ../state/session
 import ../words { cell_label }
@@ -117,6 +118,8 @@ view CellButton(cell: Cell) {
     class.open={session.current.village.is_open(cell) and not session.current.is_over()}
     class.in-range={@in_range.has(cell)}
     class.vacant={playback.scene is some(scene) and scene.vacancy == cell}
+    class.foreseen={controls.outlook is some(:chain(best)) and best.shell.cell == cell}
+    class.hinted={hints.marked is some(play) and play.cell == cell}
     class.aimed={controls.aim == cell}
     d={hexagon}
     transform={center(cell).translate()}

@@ -13,15 +13,15 @@ text { fill: white; font-size: 18px; font-weight: 800; text-anchor: middle }
 .length { fill: var(--teal) }
 .meal { fill: #2b7a3f }
 .tap-again { fill: var(--ink) }
+.hint-mark { fill: var(--coral) }
 .then { fill: var(--plum) }
-.then circle { fill: none; stroke: var(--plum); stroke-width: 4; stroke-dasharray: 10 6.5 }
 
 @media not (pointer: coarse) {
   .tap-again { display: none }
 }
 
 @media (width < 36rem) {
-  :is(.length, .tap-again, .then g, .arrow-number) > * { scale: 1.35 }
+  :is(.length, .tap-again, .then g, .hint-mark g, .arrow-number) > * { scale: 1.35 }
 }
 
 .suggestion text { fill: var(--teal) }

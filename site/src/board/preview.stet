@@ -1,7 +1,7 @@
 // What would happen if the piece in hand were set down where the player is pointing.
 import ../rules/beach { food }
 import ../rules/game { Turn }
-import ../rules/grid { distance, row }
+import ../rules/grid { Cell, distance, row }
 import ../rules/outlook { Prospect }
 import ./geometry { Point, board_width, center, route }
 import ./scenery { lane_network }
@@ -62,13 +62,14 @@ view Labels(turn: Turn) {
 }
 
 fn label_side(turn: Turn) -> F64 {
-  if is_approached_from_below(turn) { -1.0 } else { 1.0 }
+  if approach(turn) is some(from) and from.y > center(turn.play.cell).y { -1.0 } else { 1.0 }
 }
 
-fn is_approached_from_below(turn: Turn) -> Bool {
-  move = turn.moves.first() else return false
+// Where the last leg of the first arrow comes from.
+fn approach(turn: Turn) -> Point? {
+  move = try turn.moves.first()
   points = route(turn.after.beach, turn.before.crabs[move.crab].home, move.into.cell)
-  points[points.size - 2].y > center(move.into.cell).y
+  points[points.size - 2]
 }
 
 // Where next turn's chain would start. The tag keeps away from the labels of the play itself, and
@@ -78,8 +79,21 @@ pub view Then(prospect: Prospect, turn: Turn) {
   live side = if @rows_down == 0 { -label_side(turn) } else { F64(@rows_down.clamp(-1, 1)) }
 
   <g class="then" transform={center(prospect.shell.cell).translate()}>
-    <circle r="42"/>
     <Tag at={Point { x: 0.0, y: 0.0 }} drop={33.0 * @side} words={"Then {prospect.length}"}/>
+  </g>
+}
+
+// When a piece is previewed on the cell, the tag moves clear of it, its labels and its first arrow.
+pub view HintMark(cell: Cell, preview: Turn?) {
+  live aside = if preview is some(turn) and turn.play.cell == cell {
+    x = approach(turn).map(from => if from.x < center(cell).x { 34.0 } else { -26.0 })
+    Point { x: x else 0.0, y: -46.0 * label_side(turn) }
+  } else {
+    Point { x: 0.0, y: 0.0 }
+  }
+
+  <g class="hint-mark" transform={center(cell).translate()}>
+    <Tag at={@aside} drop={0.0} words="Hint"/>
   </g>
 }
 

@@ -22,7 +22,9 @@
   translate: 0 -4px;
 }
 
-.coming { width: 2.75rem }
+.row { --gap: 0.1rem }
+.row button:not(.icon) { gap: 0.25rem; padding-inline: 0.35rem }
+.coming { flex: 1 1 1.5rem; max-width: 2.75rem }
 .muted { color: var(--faint-ink) }
 
 @media (width < 52rem) {

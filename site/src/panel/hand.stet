@@ -2,6 +2,8 @@
 import icons { Icon }
 import ../board/tile_art { TileIcon }
 import ../state/controls
+import ../state/hints
+import ../state/playback
 import ../state/session
 import ../words { tile_name }
 
@@ -36,7 +38,8 @@ pub view Hand() {
           </span>
         }
       }
-      <button class="ghost end" disabled={@game.turns.is_empty()} on.click={controls.undo()}>
+      <HintButton/>
+      <button class="ghost" disabled={@game.turns.is_empty()} on.click={controls.undo()}>
         <Icon name={icons.undo_2}/>"Undo"
       </button>
       <button
@@ -50,4 +53,25 @@ pub view Hand() {
       </button>
     </div>
   </section>
+}
+
+// A click that's meant to hurry the crabs mustn't spend a hint, even if it's a double click or the
+// show ends before the button comes up.
+view HintButton() {
+  var began_in_show = false
+
+  fn click(event: PointerEvent) {
+    is_hurrying = @began_in_show and event.click_count > 0 and not playback.is_playing
+    if event.click_count <= 1 and not is_hurrying { hints.ask() }
+  }
+
+  <button
+    class="ghost end"
+    aria-keyshortcuts="H"
+    on.pointerdown={@began_in_show = playback.is_playing}
+    on.click={click(event)}
+  >
+    <Icon name={icons.lightbulb}/>
+    if hints.left is some(left) { "Hint ({left})" } else { "Hint" }
+  </button>
 }

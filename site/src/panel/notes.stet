@@ -4,6 +4,7 @@ import ../rules/chain { CrabId, tightest_squeeze }
 import ../rules/game { Turn }
 import ../rules/village { Village }
 import ../state/controls
+import ../state/hints
 import ../state/playback
 import ../state/session
 import ../words { crab_name, next_turn, outcome, place_name, tile_help, tile_name }
@@ -43,8 +44,15 @@ pub view Notes() {
   </section>
 }
 
-// Tells a screen reader what the arrows show.
+// Tells a screen reader what the marks and the arrows show.
 pub view Announcer() {
+  <p class="hint-announcer sr-only" role="status">
+    if hints.marked is some(play) and session.current.hand.get(play.card) is some(tile) {
+      <span key={hints.times_shown}>
+        "Hint: {tile_name(tile)} on {place_name(play.cell).lower_ascii()}."
+      </span>
+    }
+  </p>
   <p class="announcer sr-only" role="status">
     if controls.forecast is some(turn) {
       "{tile_name(turn.tile)} here: {outcome(turn)}"

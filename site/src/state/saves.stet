@@ -56,7 +56,8 @@ fn set_aside(text: Str) -> Bool {
   Storage.set(:local, unread_key, text)
 }
 
-fn look_for_damage() {
+// Takes in the newest save, whether or not this tab had heard of it.
+pub fn look_for_damage() {
   @saved.read_again()
   newest = if @saved.is_unreadable { Storage.get(:local, logbook_key) } else { none }
   if newest == @damaged_text { return }

@@ -7,6 +7,8 @@ import ../rules/game { Game, Play, Turn }
 import ../rules/level { Level, PuzzleNumber }
 import ./saves
 
+const caught_up = "This game had changed in another tab, so here it is as it stands now."
+
 // This is read once, so that midnight doesn't take away a game that's being played.
 var first_beach = todays_beach()
 
@@ -56,6 +58,14 @@ pub fn start_over(cleared: Level) { _ = save(cleared, cleared.replay([])) }
 fn save(played: Level, next: Game) -> Bool {
   seen = copy @records.visit(played).plays
   if saves.record_over(seen, played, next) { return true }
-  toasts.show("This game had changed in another tab, so here it is as it stands now.")
+  toasts.show(caught_up)
   false
+}
+
+// Does just that catching up, and likewise returns false if the open game had changed.
+pub fn catch_up() -> Bool {
+  seen = copy @plays
+  saves.look_for_damage()
+  if @plays != seen { toasts.show(caught_up) }
+  @plays == seen
 }
