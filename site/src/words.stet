@@ -26,6 +26,10 @@ pub fn level_title(named: Level) -> Text {
   }
 }
 
+pub fn star_rating(played: Level, stars: Size) -> Text {
+  "★".repeat(stars) + "☆".repeat(played.goals().size - stars)
+}
+
 pub fn tile_name(tile: Tile) -> Text {
   match tile {
     :sand => "Open sand"

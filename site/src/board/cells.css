@@ -12,6 +12,7 @@
 .cell.foreseen { fill: #eadcf5; stroke: var(--plum); stroke-width: 3; stroke-dasharray: 9 6 }
 .cell.hinted { fill: #ffe0d2; stroke: var(--coral); stroke-width: 3 }
 .cell.aimed { fill: #fffdf5; stroke: var(--teal); stroke-width: 3 }
+.cell.aimed.hinted { fill: #ffe0d2 }
 .cell.vacant { fill: #ffe79a; stroke: var(--gold); stroke-width: 4 }
 .cell:focus { outline: none }
 .cell:focus-visible { stroke: var(--ink); stroke-width: 4 }

@@ -1,4 +1,4 @@
-.levels { width: 40rem }
+.levels { width: 43rem }
 .stack { gap: 0.7rem }
 h2, p { margin: 0 }
 .puzzles { display: grid; grid-template-columns: 1fr 1fr; gap: 0.5rem }
@@ -6,3 +6,4 @@ h2, p { margin: 0 }
 .puzzle small { display: block; color: var(--faint-ink) }
 .solved { border-color: var(--gold); background: #fff1c9 }
 .puzzle:hover { border-color: var(--teal) }
+.stars { color: #a36a00; white-space: nowrap }

@@ -6,15 +6,31 @@ import widgets/dialog
 import ../rules/day { turns_in_a_day }
 import ../rules/level { Level, puzzle_count }
 import ../rules/logbook { Visit }
+import ../state/hint_counts
 import ../state/session
-import ../words { level_title }
+import ../words { level_title, star_rating }
 
-data PastBeach { number: u32, chain: Int, joy: Int, turns: Int }
+data PastBeach { number: u32, stars: Int, chain: Int, joy: Int, turns: Int, hints: Int }
 PastBeach is fields.Fields
 
 fn past_beach(visit: Visit) -> PastBeach? {
   :beach(number) = visit.level else return none
-  PastBeach { number, chain: visit.best_chain, joy: visit.best_joy, turns: visit.plays.size }
+  PastBeach {
+    number,
+    stars: visit.level.stars(visit.best_chain),
+    chain: visit.best_chain,
+    joy: visit.best_joy,
+    turns: visit.plays.size,
+    hints: hint_counts.used(number),
+  }
+}
+
+// A beach may have had a hint and no turn, and then isn't in the logbook.
+fn past_beaches() -> List<PastBeach> {
+  played = session.records.visits.filter_map(visit => past_beach(visit))
+  listed = Set.of(played.map(beach => beach.number))
+  only_hinted = hint_counts.counts.keys().filter(number => not listed.has(number))
+  played + only_hinted.filter_map(number => past_beach(Visit { level: :beach(number) }))
 }
 
 pub view Levels(on.close) {
@@ -68,11 +84,13 @@ view PuzzleButton(puzzle: Level, on.choose: Level) {
 view PastBeaches(on.choose: Level) {
   live columns = [
     data_table.column("number", "Beach"),
-    data_table.column("chain", "Best chain", numeric: true),
-    data_table.column("joy", "Best joy", numeric: true),
-    data_table.column("turns", "Turns played", numeric: true),
+    data_table.column("stars", "Stars", width: 72),
+    data_table.column("chain", "Best chain", width: 100, numeric: true),
+    data_table.column("joy", "Best joy", width: 88, numeric: true),
+    data_table.column("turns", "Turns played", width: 116, numeric: true),
+    data_table.column("hints", "Hints", width: 72, numeric: true),
   ]
-  live beaches = session.records.visits.filter_map(past_beach)
+  live beaches = past_beaches()
   live table = data_table.table(@beaches, beach => "{beach.number}", @columns, is_paged: false)
 
   <data_table.Table
@@ -85,6 +103,12 @@ view PastBeaches(on.choose: Level) {
         <button class="link" on.click={on.choose(:beach(beach.number))}>
           {level_title(:beach(beach.number))}
         </button>
+      } else if field == "stars" {
+        <span class="stars" role="img" aria-label={beach.stars.with_noun("star", "stars")}>
+          {star_rating(:beach(beach.number), beach.stars)}
+        </span>
+      } else if field == "joy" {
+        {beach.joy.with_commas()}
       } else {
         "{@table.cell_text(beach, field)}"
       }

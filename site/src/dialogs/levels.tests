@@ -1,6 +1,6 @@
 import test_tabs { css, open_tab, wait }
 import time
-import ../helpers { held, open_muted, play_at, score }
+import ../helpers { first_logbook, held, open_muted, play_at, score }
 
 with test_tabs
 
@@ -24,7 +24,7 @@ test "a beach that's left is listed with its records, and can be taken up again"
   tab.click("New beach")
   expect score(tab) == "0 0 24" and held(tab) == "Top shell 5"
   tab.click("Beaches and puzzles")
-  expect tab.texts(css("tbody td")) == ["Beach 1", "4", "64", "1"]
+  expect tab.texts(css("tbody td")) == ["Beach 1", "☆☆☆", "4", "64", "1", "0"]
   tab.click(css("tbody button"))
   expect score(tab) == "4 64 23"
   tab.back()
@@ -60,5 +60,26 @@ test "records and a solved puzzle stand after an undo, and the latest beach is l
   play_at(tab, 51)
   tab.click("Beaches and puzzles")
   expect tab.texts(css(".solved b")) == ["1. Moving day"]
-  expect tab.texts(css("tbody tr")) == ["January 8, 2027 1 1 1", "Beach 1 4 64 0"]
+  expect tab.texts(css("tbody tr")) == ["January 8, 2027 ☆☆☆ 1 1 1 0", "Beach 1 ☆☆☆ 4 64 0 0"]
+}
+
+test "the old save is listed with its star and no hints, and a beach with only a hint comes last" {
+  tab = open_muted("/?beach=1")
+  tab.store(:local, "logbook", first_logbook)
+  tab.press("h")
+  tab.click("Beaches and puzzles")
+  expect tab.texts(css("th"))
+    == ["Beach", "Stars", "Best chain", "Best joy", "Turns played", "Hints"]
+  expect tab.texts(css("tbody tr")) == ["January 8, 2027 ★☆☆ 7 1,453 24 0", "Beach 1 ☆☆☆ 0 0 0 1"]
+  expect tab.name_of(css(".stars", text: "★☆☆")) == "1 star"
+}
+
+test "the list's last column keeps off the dialog's edge" {
+  tab = open_muted("/?beach=1")
+  tab.store(:local, "logbook", first_logbook)
+  tab.resize(each(360, 700, 800, 1280), 900)
+  tab.click("Beaches and puzzles")
+  (box, last) = (tab.bounding_box(css("dialog")), tab.bounding_boxes(css("tbody td"))[5])
+  expect last.x + last.width <= box.x + box.width - 20.0
+  expect not tab.overflows_horizontally(css("dialog"))
 }

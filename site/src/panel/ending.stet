@@ -4,7 +4,9 @@ import widgets/toasts
 import ../rules/game { Game }
 import ../rules/level { PuzzleNumber }
 import ../state/controls
+import ../state/hint_counts
 import ../state/session
+import ../words { star_rating }
 
 live stars = session.open_level.stars(session.current.longest_chain)
 
@@ -76,10 +78,13 @@ view ChainChart(lengths: List<Int>, longest: Int) {
 }
 
 fn copy_result(played: Game) {
-  rating = "★".repeat(@stars) + "☆".repeat(session.open_level.goals().size - @stars)
+  rating = star_rating(session.open_level, @stars)
   link =
     "{window.location.origin}{window.location.pathname}{session.address_of(session.open_level)}"
-  boast = "A chain of {played.longest_chain}, and {played.joy.with_commas()} joy."
+  hint_counts.read_again()
+  hints = if session.open_level is :beach(number) { hint_counts.used(number) } else { 0 }
+  help = if hints == 0 { "" } else { ", with {hints.with_noun("hint", "hints")}" }
+  boast = "A chain of {played.longest_chain}, and {played.joy.with_commas()} joy{help}."
   if await Clipboard.write("🦀 {rating} {boast} Can you beat it? {link}") {
     toasts.show("Copied, with a link to this beach.", kind: :success)
   } else {

@@ -1,5 +1,5 @@
 import test_tabs { css }
-import ../helpers { open_muted, open_saved, pieces, play_at, score }
+import ../helpers { cell_at, first_logbook, marks, open_muted, open_saved, pieces, play_at, score }
 import ../rules/day
 import ../rules/game { Play }
 import ../rules/grid { cells }
@@ -127,4 +127,38 @@ test "the last puzzle leads to today's beach" {
   expect tab.is_visible("One shell gave 11 crabs a bigger home.")
   tab.click("Go to today's beach")
   expect tab.address() == "/?beach=20270301"
+}
+
+test "a result says how many hints were used, even one that was ignored, and only if any were" {
+  tab = open_muted("/?beach=20270108")
+  tab.store(:local, "logbook", first_logbook)
+  tab.reload()
+  expect score(tab) == "7 1,453 0" and tab.count(css(".toast")) == 0
+  tab.click("Copy result")
+  expect (tab.copied() else "").starts_with("🦀 ★☆☆ A chain of 7, and 1,453 joy. Can you beat it? ")
+
+  tab.click("Undo the last turn")
+  tab.click("Undo")
+  expect score(tab) == "7 1,327 2"
+  tab.click("Hint (3)")
+  expect tab.attribute(css(".piece[aria-pressed=true]"), "aria-label") == "Piece 2: Lane"
+  expect marks(tab, "hint-mark") == [("Hint", cell_at(4, 8))]
+  expect tab.is_visible("Next turn: a chain of 7, with Conch 10.")
+
+  for (piece, cell) in [("Piece 1: Conch 10", cell_at(5, 4)), ("Piece 1: Lane", cell_at(4, 8))] {
+    tab.click(piece)
+    play_at(tab, cell)
+  }
+
+  expect score(tab) == "7 1,453 0"
+  tab.click("Copy result")
+  expect (tab.copied() else "").contains(" A chain of 7, and 1,453 joy, with 1 hint. Can you")
+
+  // Another tab has used one more, and this one hasn't heard.
+  tab.store(:local, "hints.20270108", "2", is_heard: false)
+  tab.click("Copy result")
+  expect (tab.copied() else "").contains(" A chain of 7, and 1,453 joy, with 2 hints. Can you")
+  tab.click("Play again")
+  tab.click("Clear the beach")
+  expect score(tab) == "0 0 24" and tab.is_visible("Hint (1)")
 }

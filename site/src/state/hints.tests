@@ -54,6 +54,7 @@ test "a hint chooses a piece, marks and lights a cell, and is free to see again"
 }
 
 test "a beach has three hints, and Undo, Start over, a reload and another tab give none back" {
+  set_time_limit(120s)
   tab = open_muted("/?beach=1")
   follow(tab, "Top shell 6", cell_at(7, 4))
   follow(tab, "Top shell 5", cell_at(2, 2))
@@ -73,6 +74,8 @@ test "a beach has three hints, and Undo, Start over, a reload and another tab gi
   }
 
   expect open_muted("/?beach=2").is_visible("Hint (3)")
+  tab.click("Beaches and puzzles")
+  expect tab.texts(css("tbody tr")) == ["Beach 1 ★☆☆ 6 184 0 3"]
 }
 
 test "a puzzle that can't be solved says how far to undo, and then leads to the goal" {
