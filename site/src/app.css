@@ -27,7 +27,7 @@ h2 { margin: 0; font-size: 1.45rem }
 }
 
 /* A warning stays up, and at the bottom of a phone it would cover the hand. */
-@media (width < 52rem) {
+@media (width < 52rem) or (max-height: 30rem) {
   :global(.toasts:has([data-kind=warning])) { --toasts-inset: 3.4rem 1rem auto auto }
 }
 
@@ -40,4 +40,21 @@ h2 { margin: 0; font-size: 1.45rem }
   }
 
   .shore { grid-area: 1 / 1 / -1; margin: 0 }
+}
+
+/* A phone on its side has room for the beach and the hand, and only the panel scrolls. */
+@media (min-width: 36rem) and (max-height: 30rem) {
+  .page { display: grid; grid-template: auto minmax(0, 1fr) / minmax(0, 1fr); height: 100dvh }
+
+  main {
+    grid-template: auto auto minmax(0, 1fr) / minmax(0, calc((100dvh - 4.5rem) * 1.25)) minmax(20rem, 1fr);
+    gap: 0.25rem 0.75rem;
+    padding: 0.9rem 0.6rem 0;
+  }
+
+  h2 { font-size: 1.1rem }
+  .tip { margin: 0; font-size: 0.8rem; line-height: 1.2 }
+  .shore { grid-area: 1 / 1 / -1; margin: 0 }
+  .panel { grid-auto-rows: max-content; gap: 0.2rem; padding-bottom: 0.5rem; overflow-y: auto }
+  .toolbar button { min-height: 2.2rem }
 }

@@ -1,4 +1,4 @@
-import test_tabs { css, wait }
+import test_tabs { css, open_blank_tab, wait }
 import ./helpers { held, on_cell, open_muted, pieces, play_at, score }
 
 with test_tabs
@@ -77,4 +77,24 @@ test "after any clicking about, there are as many crabs as shells" {
   tab.run_random_steps(60)
   wait(20s)
   expect tab.count(css(".board .crab")) == tab.count(css(".scenery .seashell"))
+}
+
+test "on a phone on its side, the whole beach and the hand show without scrolling" {
+  set_time_limit(120s)
+  tab = open_blank_tab()
+  tab.add_touch_screen()
+  (width, height) = each((800, 390), (844, 390), (667, 375))
+  tab.resize(width, height)
+  for address in ["/?beach=20270928", "/?puzzle=2", "/?puzzle=6"] {
+    tab.visit(address)
+    tab.tap(css(".hand .end"))
+    header = tab.bounding_box(css(".sea"))
+    for box in tab.bounding_boxes(css(".cell, .hand button, .scoreboard")) {
+      expect box.x >= 0.0 and box.x + box.width <= F64(width)
+      expect box.y >= header.height and box.y + box.height <= F64(height)
+    }
+
+    expect header.y == 0.0 and tab.bounding_box(css(".page")).height == F64(height)
+    expect not tab.bounding_box(css(".board")).overlaps(tab.bounding_box(css(".panel")))
+  }
 }

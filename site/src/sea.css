@@ -19,4 +19,11 @@ h1 span { color: #ffe6a8; font-style: italic; white-space: nowrap }
   h1 span { display: block }
 }
 
+@media (min-width: 36rem) and (max-height: 30rem) {
+  .bar { padding: 0.3rem 0.75rem 0 }
+  h1 { font-size: 1.1rem }
+  h1 span { display: inline }
+  .surf { scale: 1 0.4; transform-origin: top }
+}
+
 @keyframes roll { to { translate: -160px 0 } }

@@ -20,7 +20,7 @@ text { fill: white; font-size: 18px; font-weight: 800; text-anchor: middle }
   .tap-again { display: none }
 }
 
-@media (width < 36rem) {
+@media (width < 36rem) or (max-height: 30rem) {
   :is(.length, .tap-again, .then g, .hint-mark g, .arrow-number) > * { scale: 1.35 }
 }
 

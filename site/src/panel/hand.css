@@ -30,3 +30,9 @@
 @media (width < 52rem) {
   .piece :global(svg) { height: 3.2rem }
 }
+
+@media (min-width: 36rem) and (max-height: 30rem) {
+  .hand { gap: 0.2rem }
+  .piece { padding-block: 0.1rem }
+  .piece :global(svg) { height: 2.4rem }
+}

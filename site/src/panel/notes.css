@@ -8,3 +8,9 @@ small { float: right; color: var(--faint-ink) }
 .invitation, .sum { color: var(--teal); font-weight: 700 }
 .next-turn { color: var(--plum); font-weight: 700 }
 .cuts-in { display: block; clear: both; color: var(--coral); font-size: 0.8rem }
+
+@media (min-width: 36rem) and (max-height: 30rem) {
+  .notes { gap: 0.1rem; min-height: 0; padding-block: 0.4rem; font-size: 0.82rem }
+  h3 { font-size: 1rem }
+  small { font-size: inherit }
+}

@@ -14,3 +14,11 @@ li { display: flex; align-items: center; gap: 0.25rem; margin: 0; color: var(--f
   dd { font-size: 1.3rem }
   .goals { margin-top: 0.2rem; padding-top: 0.3rem }
 }
+
+@media (min-width: 36rem) and (max-height: 30rem) {
+  .scoreboard { padding-block: 0.2rem }
+  dl div { display: flex; align-items: baseline; gap: 0.3rem }
+  dl { display: flex; justify-content: space-between }
+  dd { font-size: 1.1rem }
+  .goals { margin-top: 0.1rem; padding-top: 0.1rem }
+}
