@@ -1,4 +1,4 @@
-.levels { width: 43rem }
+.levels { width: 44rem }
 .stack { gap: 0.7rem }
 h2, p { margin: 0 }
 .puzzles { display: grid; grid-template-columns: 1fr 1fr; gap: 0.5rem }
@@ -7,3 +7,7 @@ h2, p { margin: 0 }
 .solved { border-color: var(--gold); background: #fff1c9 }
 .puzzle:hover { border-color: var(--teal) }
 .stars { color: #a36a00; white-space: nowrap }
+
+/* The table has a ground of its own, so its last column needs a margin inside that. */
+.levels :global(:is(th, td):last-child) { padding-inline-end: 1.1rem }
+.levels :global(th *) { white-space: normal; text-align: end }

@@ -74,12 +74,18 @@ test "the old save is listed with its star and no hints, and a beach with only a
   expect tab.name_of(css(".stars", text: "★☆☆")) == "1 star"
 }
 
-test "the list's last column keeps off the dialog's edge" {
+test "the list's last column keeps off its own edge, and the dialog's" {
   tab = open_muted("/?beach=1")
   tab.store(:local, "logbook", first_logbook)
-  tab.resize(each(360, 700, 800, 1280), 900)
+  width = each(360, 700, 800, 1280)
+  tab.resize(width, 900)
   tab.click("Beaches and puzzles")
   (box, last) = (tab.bounding_box(css("dialog")), tab.bounding_boxes(css("tbody td"))[5])
   expect last.x + last.width <= box.x + box.width - 20.0
   expect not tab.overflows_horizontally(css("dialog"))
+
+  // On a narrower screen the rows are cards, with no headings.
+  if width < 800 { return }
+  heading = tab.bounding_box(css("th:last-child button"))
+  expect heading.x + heading.width <= last.x + last.width - 10.0
 }
