@@ -36,6 +36,7 @@ pub view Help(on.close) {
       <p>
         "Stars are for your longest chain. Each chain also earns joy: its length, times all the squeeze that it relieves."
       </p>
+      <Planning/>
       <details>
         <summary>"Keyboard"</summary>
         <p>"On the beach, the arrow keys move and Enter sets a piece down."</p>
@@ -64,6 +65,23 @@ view Steps() {
     </li>
     <li><b>"Everyone grows "</b>"one dot of squeeze each turn, and more near food."</li>
   </ol>
+}
+
+view Planning() {
+  <p>
+    <b>"Looking ahead. "</b>
+    "Point at open sand, and numbered arrows show the chain. A crab who beats a bigger one "
+    "“cuts in”. You're also told the longest chain that a shell in your hand could start next turn, "
+    "and “Then 5” marks where a chain of 5 would start."
+  </p>
+  <p>
+    <b>"Hints. "</b>
+    "Hint, or H, chooses a piece and marks a cell, but never plays. On a beach, that's the play "
+    "that allows the longest chain on this turn or the next. Each beach has three hints, which "
+    "Undo and starting over don't give back. They show in your result, and cost no stars. "
+    "Seeing a hint again is free while it's marked. In a puzzle, hints are unlimited, and lead to "
+    "the goal or say how many turns to undo."
+  </p>
 }
 
 fn house(size: Int) -> Point { Point { x: F64(110 * size), y: 0.0 } }

@@ -24,3 +24,14 @@ test "a new player isn't told to spend a puzzle's big shell too soon" {
   expect open_muted("/?puzzle=1").count(css(".suggestion")) == 1
   expect open_muted("/?puzzle=2").count(css(".suggestion")) == 0
 }
+
+test "the help explains looking ahead and hints, and lists H with the keys" {
+  tab = open_muted("/")
+  tab.click("How to play")
+  for words in ["next turn", "cuts in", "three hints", "hints are unlimited"] {
+    expect tab.has_text(css("dialog"), words)
+  }
+
+  tab.click("Keyboard")
+  expect tab.has_text(css("dialog dl"), "Hint")
+}
