@@ -52,7 +52,6 @@ pub fn line_up(beach: Beach, crabs: [Crab], shell: Shell) -> List<CrabId> {
   steps = steps_from(beach, shell.cell)
   var line = List<CrabId>()
   for id, crab in crabs {
-    invariant line.size <= id
     invariant every other in line { other < id and may_take(crabs[other], shell, beach) }
     invariant every other in 0..id {
       if may_take(crabs[other], shell, beach) { line.has(other) }

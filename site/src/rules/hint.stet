@@ -54,7 +54,6 @@ pub fn on_beach(game: Game) -> Play? {
 
   var best: Play? = none, longest = Chains { now: 0, next: 0 }
   for card in 0..game.hand.size {
-    invariant if best is some(it) { it.card < card and chains_of(game, it) == longest }
     invariant (best is none) == (longest.now + longest.next == 0)
     invariant every play: Play { play.card >= card or is_no_better(game, play, best) }
 
@@ -63,7 +62,6 @@ pub fn on_beach(game: Game) -> Play? {
         (it.card, it.cell) < (card, cell) and chains_of(game, it) == longest
       }
 
-      invariant (best is none) == (longest.now + longest.next == 0)
       invariant every play: Play {
         (play.card, play.cell) >= (card, cell) or is_no_better(game, play, best)
       }

@@ -51,8 +51,6 @@ pub fn first_step(game: Game, goal: Size) -> Play? {
   }
 
   for card in 0..game.hand.size {
-    invariant every play: Play { play.card >= card or not leads_on(game, play, goal) }
-
     for cell in 0..cell_count {
       invariant every play: Play {
         (play.card, play.cell) >= (card, cell) or not leads_on(game, play, goal)
@@ -83,10 +81,6 @@ pub fn turns_to_undo(start: Game, plays: [Play], goal: Size) -> Size? {
   }
 
   for count in 1..plays.size + 1 {
-    invariant every fewer in 1..count {
-      if undone(start, plays, fewer) is some(earlier) { not is_solvable(earlier, goal) }
-    }
-
     if undone(start, plays, count) is some(earlier) and can_solve(earlier, goal) { return count }
   }
 
