@@ -93,7 +93,8 @@ pub fn Level.hint(self, game: Game) -> Advice {
     if solver.first_step(game, puzzle(number).goal) is some(play) {
       result == Advice.play(play)
     } else {
-      result is :undo(_)
+      result is :undo(turns)
+        and solver.turns_to_undo(@start(), game.plays(), puzzle(number).goal) == turns
     }
   }
 
