@@ -24,3 +24,25 @@ test "any game comes back from its saved text" (level: Level, moves: List<(u8, u
   saved = json.decode<Logbook>(json.encode(logbook))
   expect level.replay(saved.visit(level).plays) == game
 }
+
+fn listed(logbook: Logbook, hinted: [u32], removed: [u32]) -> List<Level> {
+  logbook.beaches(hinted, Set.of(removed)).map(visit => visit.level)
+}
+
+test "removing a beach drops every entry for it, and leaves the puzzle with the same number" {
+  kept = [Visit { level: :beach(2), best_joy: 14 }, Visit { level: first, best_chain: 4 }]
+  gone = Visit { level: :beach(1), best_chain: 4 }
+  var logbook = Logbook { visits: [gone, kept[0], gone, kept[1]] }
+  logbook.remove(1)
+  expect logbook.visits == kept
+}
+
+test "a removed beach isn't listed for its hints or a start over, but is for a turn" {
+  beach = Level.beach(1)
+  var logbook = Logbook { visits: [Visit { level: first }, Visit { level: :beach(2) }] }
+  expect listed(logbook, [1, 2, 3], []) == [:beach(2), beach, :beach(3)]
+  expect logbook.record_over([], beach, beach.replay([]))
+  expect listed(logbook, [1, 2, 3], [1]) == [:beach(2), :beach(3)]
+  expect logbook.record_over([], beach, beach.replay([Play { card: 0, cell: 26 }]))
+  expect listed(logbook, [1, 2, 3], [1]) == [beach, :beach(2), :beach(3)]
+}
