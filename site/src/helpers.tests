@@ -66,3 +66,20 @@ pub fn on_cell(tab: BrowserTab, cell: Int) -> Text {
   label = tab.attribute(css("#cell-{cell}"), "aria-label") else panic("no label")
   label.cut_text(": ").1 else panic("no contents")
 }
+
+// The list of Beach 2, which is open, Beach 1 and the old save's January 8, 2027.
+pub fn open_three_beaches() -> BrowserTab {
+  tab = open_muted("/?beach=1")
+  tab.store(:local, "logbook", first_logbook)
+  play_at(tab, cell_at(4, 5))
+  tab.visit("/?beach=2")
+  play_at(tab, cell_at(5, 7))
+  tab.click("Beaches and puzzles")
+  tab
+}
+
+// The list has to be open.
+pub fn remove_beach(tab: BrowserTab, title: Str) {
+  tab.click("Remove {title}")
+  tab.click(css("[role=alertdialog] button", text: "Remove"))
+}

@@ -1,4 +1,4 @@
-.levels { width: 44rem }
+.levels { width: 50rem }
 .stack { gap: 0.7rem }
 h2, p { margin: 0 }
 .puzzles { display: grid; grid-template-columns: 1fr 1fr; gap: 0.5rem }

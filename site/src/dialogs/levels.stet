@@ -6,7 +6,9 @@ import widgets/dialog
 import ../rules/day { turns_in_a_day }
 import ../rules/level { Level, puzzle_count }
 import ../rules/logbook { Visit }
+import ../state/controls
 import ../state/hint_counts
+import ../state/removals
 import ../state/session
 import ../words { level_title, star_rating }
 
@@ -25,12 +27,9 @@ fn past_beach(visit: Visit) -> PastBeach? {
   }
 }
 
-// A beach may have had a hint and no turn, and then isn't in the logbook.
 fn past_beaches() -> List<PastBeach> {
-  played = session.records.visits.filter_map(visit => past_beach(visit))
-  listed = Set.of(played.map(beach => beach.number))
-  only_hinted = hint_counts.counts.keys().filter(number => not listed.has(number))
-  played + only_hinted.filter_map(number => past_beach(Visit { level: :beach(number) }))
+  listed = session.records.beaches(hint_counts.counts.keys(), removals.beaches)
+  listed.filter_map(visit => past_beach(visit))
 }
 
 pub view Levels(on.close) {
@@ -89,13 +88,16 @@ view PastBeaches(on.choose: Level) {
     data_table.column("joy", "Best joy", width: 88, numeric: true),
     data_table.column("turns", "Turns played", width: 104, numeric: true),
     data_table.column("hints", "Hints", width: 96, numeric: true),
+    data_table.actions_column("Remove", width: 96),
   ]
   live beaches = past_beaches()
   live table = data_table.table(@beaches, beach => "{beach.number}", @columns, is_paged: false)
 
   <data_table.Table
     table={@table}
+    class="beaches"
     label="Your beaches"
+    tabindex="-1"
     empty="The beaches that you play will be listed here."
   >
     view cell(beach, field) {
@@ -109,6 +111,14 @@ view PastBeaches(on.choose: Level) {
         </span>
       } else if field == "joy" {
         {beach.joy.with_commas()}
+      } else if field == "actions" {
+        <button
+          class="small"
+          aria-label="Remove {level_title(:beach(beach.number))}"
+          on.click={controls.remove(beach.number)}
+        >
+          "Remove"
+        </button>
       } else {
         "{@table.cell_text(beach, field)}"
       }

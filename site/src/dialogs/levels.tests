@@ -24,8 +24,8 @@ test "a beach that's left is listed with its records, and can be taken up again"
   tab.click("New beach")
   expect score(tab) == "0 0 24" and held(tab) == "Top shell 5"
   tab.click("Beaches and puzzles")
-  expect tab.texts(css("tbody td")) == ["Beach 1", "☆☆☆", "4", "64", "1", "0"]
-  tab.click(css("tbody button"))
+  expect tab.texts(css("tbody td")) == ["Beach 1", "☆☆☆", "4", "64", "1", "0", "Remove"]
+  tab.click(css("tbody .link"))
   expect score(tab) == "4 64 23"
   tab.back()
   expect score(tab) == "0 0 24"
@@ -60,7 +60,8 @@ test "records and a solved puzzle stand after an undo, and the latest beach is l
   play_at(tab, 51)
   tab.click("Beaches and puzzles")
   expect tab.texts(css(".solved b")) == ["1. Moving day"]
-  expect tab.texts(css("tbody tr")) == ["January 8, 2027 ☆☆☆ 1 1 1 0", "Beach 1 ☆☆☆ 4 64 0 0"]
+  expect tab.texts(css("tbody tr"))
+    == ["January 8, 2027 ☆☆☆ 1 1 1 0 Remove", "Beach 1 ☆☆☆ 4 64 0 0 Remove"]
 }
 
 test "the old save is listed with its star and no hints, and a beach with only a hint comes last" {
@@ -69,8 +70,9 @@ test "the old save is listed with its star and no hints, and a beach with only a
   tab.press("h")
   tab.click("Beaches and puzzles")
   expect tab.texts(css("th"))
-    == ["Beach", "Stars", "Best chain", "Best joy", "Turns played", "Hints"]
-  expect tab.texts(css("tbody tr")) == ["January 8, 2027 ★☆☆ 7 1,453 24 0", "Beach 1 ☆☆☆ 0 0 0 1"]
+    == ["Beach", "Stars", "Best chain", "Best joy", "Turns played", "Hints", "Remove"]
+  expect tab.texts(css("tbody tr"))
+    == ["January 8, 2027 ★☆☆ 7 1,453 24 0 Remove", "Beach 1 ☆☆☆ 0 0 0 1 Remove"]
   expect tab.name_of(css(".stars", text: "★☆☆")) == "1 star"
 }
 
@@ -80,12 +82,12 @@ test "the list's last column keeps off its own edge, and the dialog's" {
   width = each(360, 700, 800, 1280)
   tab.resize(width, 900)
   tab.click("Beaches and puzzles")
-  (box, last) = (tab.bounding_box(css("dialog")), tab.bounding_boxes(css("tbody td"))[5])
+  (box, last) = (tab.bounding_box(css("dialog")), tab.bounding_boxes(css("tbody td"))[6])
   expect last.x + last.width <= box.x + box.width - 20.0
   expect not tab.overflows_horizontally(css("dialog"))
 
-  // On a narrower screen the rows are cards, with no headings.
+  // On a narrower screen the rows are cards.
   if width < 800 { return }
-  heading = tab.bounding_box(css("th:last-child button"))
-  expect heading.x + heading.width <= last.x + last.width - 10.0
+  button = tab.bounding_box(css("tbody td:last-child button"))
+  expect button.x + button.width <= last.x + last.width - 10.0
 }

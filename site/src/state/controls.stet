@@ -1,9 +1,13 @@
 // What the player is holding and pointing at, and what they can do with it.
 import widgets/dialog
+import widgets/toasts
 import ../rules/game { Play, Turn }
 import ../rules/grid { Cell }
 import ../rules/outlook { Outlook, look_ahead }
+import ../words { level_title }
 import ./playback
+import ./removals
+import ./saves
 import ./session
 
 var chosen_card: Size = 0
@@ -29,7 +33,7 @@ pub live outlook: Outlook? = if @forecast is some(turn) {
 }
 
 // Someone who has never played is shown where their first shell would do the most.
-pub live suggestion: Cell? = if session.records.visits.is_empty() {
+pub live suggestion: Cell? = if session.records.visits.is_empty() and removals.beaches.is_empty() {
   session.open_level.suggestion(session.current, @card)
 } else {
   none
@@ -78,6 +82,25 @@ pub action start_over() {
 
   @chosen_card = 0
   session.start_over(cleared)
+}
+
+// Asking again takes down the notice of an earlier failure.
+pub action remove(beach: u32) {
+  restart if running
+
+  is_sure = await dialog.confirm(
+    "Remove {level_title(:beach(beach))}?",
+    detail: "Its game and records will be lost.",
+    accept: "Remove",
+    is_destructive: true,
+  )
+  if not is_sure or not session.catch_up(:beach(beach)) { return }
+  if not saves.remove(beach) {
+    notice = "That beach couldn't be removed on this device."
+    _ = await toasts.show_with_button(notice, "OK", kind: :warning)
+  } else if session.open_level == :beach(beach) {
+    @chosen_card = 0
+  }
 }
 
 task start_each_level_afresh {

@@ -38,7 +38,8 @@ test "the next save carries the readable games, keeps the old text, and ends the
   tab.reload()
   expect score(tab) == "4 64 23" and notices(tab).is_empty()
   tab.click("Beaches and puzzles")
-  expect tab.texts(css("tbody tr")) == ["Beach 1 ☆☆☆ 4 64 1 0", "January 8, 2027 ★☆☆ 7 1,453 24 0"]
+  expect tab.texts(css("tbody tr"))
+    == ["Beach 1 ☆☆☆ 4 64 1 0 Remove", "January 8, 2027 ★☆☆ 7 1,453 24 0 Remove"]
   expect tab.texts(css(".solved b")) == ["3. Across town"]
   expect tab.stored(:local, "logbook.unread") == with_ninth_puzzle
 }
@@ -51,7 +52,7 @@ test "an entry with one part that can't be read counts as never played" {
   expect score(tab) == "0 0 24"
   expect notices(tab) == ["2 saved games couldn't be read, and have been set aside."]
   tab.click("Beaches and puzzles")
-  expect tab.texts(css("tbody tr")) == ["January 8, 2027 ★☆☆ 7 1,453 24 0"]
+  expect tab.texts(css("tbody tr")) == ["January 8, 2027 ★☆☆ 7 1,453 24 0 Remove"]
 }
 
 test "text that isn't a list of entries is set aside whole, and play goes on" {

@@ -30,7 +30,7 @@ pub fn ask() {
   claim never uses Storage.set except [hint_counts.spend]
 
   if playback.is_playing { return playback.cut_short() }
-  if session.current.is_over() or not session.catch_up() { return }
+  if session.current.is_over() or not session.catch_up(session.open_level) { return }
   if @marked is none { find_hint(session.open_level) }
   play = copy @marked else return
   @times_shown += 1

@@ -75,7 +75,7 @@ test "a beach has three hints, and Undo, Start over, a reload and another tab gi
 
   expect open_muted("/?beach=2").is_visible("Hint (3)")
   tab.click("Beaches and puzzles")
-  expect tab.texts(css("tbody tr")) == ["Beach 1 ★☆☆ 6 184 0 3"]
+  expect tab.texts(css("tbody tr")) == ["Beach 1 ★☆☆ 6 184 0 3 Remove"]
 }
 
 test "a puzzle that can't be solved says how far to undo, and then leads to the goal" {

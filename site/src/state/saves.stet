@@ -7,6 +7,7 @@ import ../rules/level { Level }
 import ../rules/logbook { Logbook }
 import ../rules/rescue { Rescued }
 import ../words { loss_notice }
+import ./removals
 
 const logbook_key = "logbook"
 const unread_key = "logbook.unread"
@@ -31,6 +32,35 @@ pub fn record_over(seen: [Play], played: Level, next: Game) -> Bool {
   @has_unsaved_turns = not save_over(text, @rescued.logbook)
   look_for_damage()
   true
+}
+
+// Removes a beach from the newest save. Returns false, and leaves it listed, if that can't be
+// saved.
+pub fn remove(beach: u32) -> Bool {
+  // The note hides only a beach with no entry, so it does no harm if the entry then has to stay.
+  claim before drop_entry(dropped) { dropped == beach and removals.note(beach) returned true }
+  claim if result { removals.note(beach) returned true }
+
+  look_for_damage()
+  removals.note(beach) and (not @records.has(:beach(beach)) or drop_entry(beach))
+}
+
+fn drop_entry(beach: u32) -> Bool {
+  if copy @damaged_text is some(text) {
+    var mended = copy @rescued.logbook
+    mended.remove(beach)
+    is_saved = save_over(text, mended)
+    look_for_damage()
+    return is_saved
+  }
+
+  earlier = copy @saved.value
+  @saved.change(it => it.remove(beach))
+  if not @saved.has_failed { return true }
+
+  // The slot keeps a change that it couldn't save, and would slip it into the next save.
+  @saved.change(it => it = copy earlier)
+  false
 }
 
 fn save_over(damaged: Str, mended: Logbook) -> Bool {

@@ -1,0 +1,141 @@
+import test_tabs { BrowserTab, css }
+import ../helpers {
+  cell_at, click_cell, first_logbook, held, open_muted, open_three_beaches, pieces, play_at,
+  remove_beach, score,
+}
+import ./hints { refusals }
+
+with test_tabs
+
+const beach_1 = "Beach 1 ☆☆☆ 4 64 1 0 Remove"
+const beach_2 = "Beach 2 ☆☆☆ 2 14 1 0 Remove"
+const january_8 = "January 8, 2027 ★☆☆ 7 1,453 24 0 Remove"
+const no_beaches = "The beaches that you play will be listed here."
+const not_removed = "That beach couldn't be removed on this device."
+
+// Opens the list, unless it's open.
+fn rows(tab: BrowserTab) -> List<Text> {
+  if not tab.is_visible("Your beaches") { tab.click("Beaches and puzzles") }
+  if tab.is_visible(no_beaches) { [] } else { tab.texts(css("tbody tr")) }
+}
+
+fn all_stored(tab: BrowserTab) -> List<(Text, Text?)> {
+  tab.stored_keys(:local).map(key => (key, tab.stored(:local, key)))
+}
+
+fn open_old_save(address: Str) -> BrowserTab {
+  tab = open_muted(address)
+  tab.store(:local, "logbook", first_logbook)
+  tab
+}
+
+test "Cancel and Escape change nothing, and leave the list open" {
+  set_time_limit(120s)
+  tab = open_three_beaches()
+  saved = all_stored(tab)
+  for is_by_key in [false, true] {
+    tab.click("Remove Beach 1")
+    expect tab.is_visible("Remove Beach 1?")
+      and tab.is_visible("Its game and records will be lost.")
+    expect tab.texts(css("[role=alertdialog] button")) == ["Cancel", "Remove"]
+    if is_by_key { tab.press("escape") } else { tab.click("Cancel") }
+    expect tab.texts(css("tbody tr")) == [beach_2, beach_1, january_8]
+    expect tab.is_focused("Remove Beach 1") and all_stored(tab) == saved
+  }
+}
+
+test "a beach that's removed by the keyboard goes alone, and starts from nothing when played" {
+  set_time_limit(120s)
+  tab = open_three_beaches()
+  tab.press_in("Remove Beach 1", "enter")
+  for key in ["tab", "enter"] { tab.press(key) }
+  expect tab.texts(css("tbody tr")) == [beach_2, january_8] and tab.is_focused(css(".beaches"))
+  tab.reload()
+  expect score(tab) == "2 14 23" and rows(tab) == [beach_2, january_8]
+  expect tab.texts(css(".solved b")) == ["3. Across town"]
+
+  tab.visit("/?beach=1")
+  expect score(tab) == "0 0 24" and pieces(tab) == "Top shell 5, Top shell 6, Whelk 7, Top shell 4"
+  expect rows(tab) == [beach_2, january_8]
+  tab.click("Close")
+  play_at(tab, cell_at(2, 2))
+  expect score(tab) == "3 33 23"
+  expect rows(tab) == ["Beach 1 ☆☆☆ 3 33 1 0 Remove", beach_2, january_8]
+}
+
+test "the open beach goes back to its first turn, even if it's the last in the list" {
+  set_time_limit(120s)
+  tab = open_old_save("/?beach=20270108")
+  expect score(tab) == "7 1,453 0" and tab.count(css(".ending")) == 1 and rows(tab) == [january_8]
+  remove_beach(tab, "January 8, 2027")
+  expect tab.is_visible(no_beaches) and tab.is_focused(css(".beaches"))
+  expect tab.texts(css(".solved b")) == ["3. Across town"]
+  tab.click("Close")
+  expect score(tab) == "0 0 24" and tab.count(css(".ending")) == 0 and tab.is_disabled("Undo")
+  expect tab.address() == "/?beach=20270108"
+}
+
+test "removing the open beach stops its show, and leaves a sound save with nothing in it" {
+  set_time_limit(120s)
+  tab = open_muted("/?beach=1")
+  expect tab.count(css(".suggestion")) == 1
+  tab.click("Piece 3: Whelk 7")
+  click_cell(tab, 26)
+  expect rows(tab) == [beach_1] and tab.count(css("button", text: "Skip")) == 1
+  remove_beach(tab, "Beach 1")
+  tab.click("Close")
+  expect not tab.is_visible("Skip") and score(tab) == "0 0 24" and held(tab) == "Top shell 5"
+  tab.reload()
+  expect tab.count(css(".suggestion")) == 0 and refusals(tab).is_empty() and rows(tab).is_empty()
+}
+
+test "a beach that's removed in one tab goes in the other, whose next save doesn't bring it back" {
+  set_time_limit(120s)
+  (first, second) = (open_muted("/?beach=1"), open_muted("/?beach=1"))
+  play_at(first, cell_at(4, 5))
+  expect rows(second) == [beach_1]
+  remove_beach(second, "Beach 1")
+  expect score(first) == "0 0 24" and rows(first).is_empty()
+  first.visit("/?beach=2")
+  play_at(first, cell_at(5, 7))
+  expect rows(first) == [beach_2] and rows(second) == [beach_2]
+}
+
+test "a removal that can't be saved removes nothing, then or with a later save" {
+  set_time_limit(120s)
+  tab = open_old_save("/?beach=20270108")
+  tab.set_storage_full(true)
+  tab.click("Beaches and puzzles")
+  for _ in 0..2 { remove_beach(tab, "January 8, 2027") }
+  expect refusals(tab) == [not_removed] and rows(tab) == [january_8]
+  tab.click("Close")
+  expect score(tab) == "7 1,453 0"
+  if each(true, false) {
+    tab.set_storage_full(false)
+    tab.click("Beaches and puzzles")
+    tab.click(css(".puzzle:first-child"))
+    play_at(tab, 16)
+  }
+
+  tab.visit("/?beach=20270108")
+  tab.reload()
+  expect score(tab) == "7 1,453 0" and rows(tab) == [january_8]
+}
+
+test "a removed beach keeps its hints used, and only a turn lists it again" {
+  set_time_limit(120s)
+  (tab, other) = (open_muted("/?beach=1"), open_muted("/?beach=2"))
+  tab.press("h")
+  if each(true, false) { play_at(tab, 26) }
+  expect rows(tab).size == 1 and rows(other).size == 1
+  remove_beach(tab, "Beach 1")
+  expect rows(tab).is_empty() and rows(other).is_empty()
+  tab.reload()
+  tab.click("Hint (2)")
+  expect rows(tab).is_empty() and rows(other).is_empty()
+  tab.store(:local, "logbook", "[not a logbook")
+  expect rows(tab).is_empty()
+  tab.reload()
+  play_at(tab, 26)
+  expect rows(other) == ["Beach 1 ☆☆☆ 4 64 1 2 Remove"]
+}
