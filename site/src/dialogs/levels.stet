@@ -9,6 +9,7 @@ import ../rules/logbook { Visit }
 import ../state/controls
 import ../state/hint_counts
 import ../state/removals
+import ../state/saves
 import ../state/session
 import ../words { level_title, star_rating }
 
@@ -92,6 +93,14 @@ view PastBeaches(on.choose: Level) {
   ]
   live beaches = past_beaches()
   live table = data_table.table(@beaches, beach => "{beach.number}", @columns, is_paged: false)
+
+  // A tab that was frozen may not have heard of a removal, or may have heard of only a part.
+  task catch_up {
+    restart on session.records, hint_counts.counts
+
+    saves.look_for_damage()
+    removals.read_again()
+  }
 
   <data_table.Table
     table={@table}

@@ -1,8 +1,12 @@
+import json
+import random
 import test_tabs { BrowserTab, css }
 import ../helpers {
   cell_at, click_cell, first_logbook, held, open_muted, open_three_beaches, pieces, play_at,
   remove_beach, score,
 }
+import ../rules/game { Play }
+import ../rules/logbook { Logbook, Visit }
 import ./hints { refusals }
 
 with test_tabs
@@ -138,4 +142,129 @@ test "a removed beach keeps its hints used, and only a turn lists it again" {
   tab.reload()
   play_at(tab, 26)
   expect rows(other) == ["Beach 1 ☆☆☆ 4 64 1 2 Remove"]
+}
+
+test "a yes to Start over doesn't bring back a beach that was removed while it was asked" {
+  set_time_limit(120s)
+  (tab, other) = (open_muted("/?beach=1"), open_muted("/?beach=2"))
+  play_at(tab, 26)
+  tab.click("Start over")
+  expect rows(other) == [beach_1]
+  remove_beach(other, "Beach 1")
+  tab.click("Clear the beach")
+  expect rows(tab).is_empty() and rows(other).is_empty()
+}
+
+test "a tab that missed a removal neither lists the beach nor saves it back" {
+  set_time_limit(120s)
+  tab = open_muted("/?beach=1")
+  tab.press("h")
+  for cell in [26, 44] { play_at(tab, cell) }
+  tab.store(:local, "removed.1", "true", is_heard: false)
+  tab.store(:local, "logbook", first_logbook, is_heard: false)
+  match each("look", "play", "undo") {
+    "play" => click_cell(tab, 0)
+    "undo" => tab.click("Undo")
+    else => {}
+  }
+
+  expect rows(tab) == [january_8] and tab.stored(:local, "logbook") == first_logbook
+}
+
+test "a removal loses no turn that the tab hadn't heard of, on that beach or another" {
+  set_time_limit(120s)
+  tab = open_old_save("/?beach=2")
+  expect rows(tab) == [january_8]
+  var newer = json.decode<Logbook>(first_logbook)
+  is_same_beach = each(true, false)
+  if is_same_beach {
+    _ = newer.visits[0].plays.pop()
+  } else {
+    plays: List<Play> = [Play { card: 0, cell: 26 }]
+    newer.visits.insert(0, Visit { level: :beach(1), plays, best_chain: 4, best_joy: 64 })
+  }
+
+  tab.store(:local, "logbook", json.encode(newer), is_heard: false)
+  remove_beach(tab, "January 8, 2027")
+  if is_same_beach {
+    expect rows(tab) == ["January 8, 2027 ★☆☆ 7 1,453 23 0 Remove"]
+    expect refusals(tab)
+      == ["This game had changed in another tab, so here it is as it stands now."]
+  } else {
+    tab.reload()
+    expect rows(tab) == [beach_1]
+  }
+}
+
+test "a removal is saved along with turns that couldn't be, unless another tab has saved since" {
+  set_time_limit(120s)
+  tab = open_old_save("/?beach=1")
+  tab.set_storage_full(true)
+  play_at(tab, 26)
+  tab.set_storage_full(false)
+  is_overtaken = each(true, false)
+  if is_overtaken { play_at(open_muted("/?beach=2"), cell_at(5, 7)) }
+  expect rows(tab) == [beach_1, january_8]
+  remove_beach(tab, "January 8, 2027")
+  expect refusals(tab).has(not_removed) == is_overtaken
+  expect rows(tab) == if is_overtaken { [beach_1, january_8] } else { [beach_1] }
+  tab.reload()
+  expect rows(tab) == if is_overtaken { [beach_2, january_8] } else { [beach_1] }
+}
+
+test "a removal from a damaged save keeps its text and its other games, or else does nothing" {
+  set_time_limit(120s)
+  damaged = first_logbook.replace("1453},", "1453},7,")
+  tab = open_muted("/?beach=1")
+  tab.store(:local, "logbook", damaged)
+  expect rows(tab) == [january_8]
+
+  // This leaves Chromium room for the removal's key, but not for a copy of the damaged text.
+  tab.store(:local, "filler", "x".repeat(5 * 1024 * 1024 - 1000))
+  remove_beach(tab, "January 8, 2027")
+  expect refusals(tab).has(not_removed) and rows(tab) == [january_8]
+  expect tab.stored(:local, "logbook") == damaged
+  tab.store(:local, "filler", none)
+  remove_beach(tab, "January 8, 2027")
+  expect refusals(tab).is_empty() and tab.stored(:local, "logbook.unread") == damaged
+  tab.reload()
+  expect rows(tab).is_empty() and tab.texts(css(".solved b")) == ["3. Across town"]
+}
+
+type Deed = play | hint | remove | reload
+
+// The model is the beaches that have a turn, with the latest first, and those with only a hint.
+test "two tabs that play, ask for hints, remove and reload agree with a plain list" {
+  set_time_limit(120s)
+  tabs = [open_muted("/"), open_muted("/")]
+  var rng = random.new(each(1, 2)), played = List<Int>(), hinted = Set<Int>(), removed = Set<Int>()
+  for step in 0..12 {
+    (tab, beach) = (tabs[rng.below(2)], 1 + rng.below(2))
+    tab.visit("/?beach={beach}")
+    match Deed.all[step % Deed.all.size] {
+      :play => {
+        if not tab.is_disabled("Undo") { tab.click("Undo") }
+        play_at(tab, if beach == 1 { cell_at(4, 5) } else { cell_at(5, 7) })
+        played = [beach] + played.filter(other => other != beach)
+      }
+      :hint => {
+        tab.press("h")
+        hinted.add(beach)
+      }
+      :remove => {
+        if not rows(tab).any(row => row.starts_with("Beach {beach}")) { continue }
+        remove_beach(tab, "Beach {beach}")
+        played.retain(other => other != beach)
+        removed.add(beach)
+      }
+      :reload => tab.reload()
+    }
+
+    last = [1, 2].filter(it => hinted.has(it) and not removed.has(it) and not played.has(it))
+    for either in tabs {
+      expect rows(either).map(row => Text(row[..7])) == (played + last).map(it => "Beach {it}")
+    }
+  }
+
+  expect removed.size > 0
 }
