@@ -84,11 +84,11 @@ view PuzzleButton(puzzle: Level, on.choose: Level) {
 view PastBeaches(on.choose: Level) {
   live columns = [
     data_table.column("number", "Beach"),
-    data_table.column("stars", "Stars", width: 88),
-    data_table.column("chain", "Best chain", width: 100, numeric: true),
+    data_table.column("stars", "Stars", width: 72),
+    data_table.column("chain", "Best chain", width: 104, numeric: true),
     data_table.column("joy", "Best joy", width: 88, numeric: true),
-    data_table.column("turns", "Turns played", width: 104, numeric: true),
-    data_table.column("hints", "Hints", width: 96, numeric: true),
+    data_table.column("turns", "Turns played", width: 116, numeric: true),
+    data_table.column("hints", "Hints", width: 68, numeric: true),
     data_table.actions_column("Remove", width: 96),
   ]
   live beaches = past_beaches()

@@ -1,6 +1,6 @@
 import test_tabs { css, open_tab, wait }
 import time
-import ../helpers { first_logbook, held, open_muted, play_at, score }
+import ../helpers { first_logbook, held, open_muted, open_three_beaches, play_at, score }
 
 with test_tabs
 
@@ -90,4 +90,29 @@ test "the list's last column keeps off its own edge, and the dialog's" {
   if width < 800 { return }
   button = tab.bounding_box(css("tbody td:last-child button"))
   expect button.x + button.width <= last.x + last.width - 10.0
+}
+
+test "each Remove button is in reach, the names are on the left, and the headings have room" {
+  set_time_limit(120s)
+  tab = open_three_beaches()
+  for (width, height) in [(1280, 800), (800, 390), (769, 800), (390, 800)] {
+    tab.resize(width, height)
+    for part in ["html", "dialog", ".beaches"] { expect not tab.overflows_horizontally(css(part)) }
+    list = tab.bounding_box(css(".beaches"))
+    for title in ["Beach 2", "Beach 1", "January 8, 2027"] {
+      tab.focus("Remove {title}")
+      button = tab.bounding_box("Remove {title}")
+      expect button.x + button.width <= list.x + list.width
+      expect button.y >= 0.0 and button.y + button.height <= F64(height)
+    }
+
+    for name in tab.bounding_boxes(css("tbody .link")) { expect name.x <= list.x + 25.0 }
+    if width == 390 { continue }
+    rule = tab.bounding_boxes(css("tbody tr"))[0].y
+    headings = tab.bounding_boxes(css("th button"))
+    expect headings.size == 6 and headings[0].x <= list.x + 25.0
+    for heading in headings {
+      expect heading.height < 30.0 and heading.y + heading.height <= rule - 3.0
+    }
+  }
 }
