@@ -26,9 +26,10 @@ h2 { margin: 0; font-size: 1.45rem }
   .toolbar span { position: absolute; width: 1px; overflow: hidden; clip-path: inset(50%) }
 }
 
-/* A warning stays up, and at the bottom of a phone it would cover the hand. */
+/* A warning stays up, and at the bottom of a phone it would cover the hand. It does go there over
+   the list of levels, whose title and Close are at the top. */
 @media (width < 52rem) or (max-height: 30rem) {
-  :global(.toasts:has([data-kind=warning])) { --toasts-inset: 3.4rem 1rem auto auto }
+  :global(body:not(:has(.levels)) .toasts:has([data-kind=warning])) { --toasts-inset: 3.4rem 1rem auto auto }
 }
 
 /* The beach moves beside the rest, and is as large as the window's height allows. */
