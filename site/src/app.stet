@@ -16,6 +16,7 @@ import ./sea { Sea }
 import ./state/hint_counts
 import ./state/hints
 import ./state/playback
+import ./state/removals
 import ./state/saves
 import ./state/session
 import ./state/sound { Speaker, WebAudio }
@@ -26,8 +27,12 @@ with Speaker = WebAudio {}
 // Starting over can't be undone, so no button or key may clear a beach without asking.
 claim before session.start_over(cleared) { dialog.confirm returned true or cleared is :puzzle(_) }
 
-// Nor may any remove a beach without asking.
-claim before saves.remove(_) { dialog.confirm returned true }
+// Nor may any remove a beach without asking, or drop its entry while its hints could still list it.
+claim before removals.note(_) { dialog.confirm returned true }
+
+claim before saves.drop_entry(beach) {
+  dialog.confirm returned true and removals.note(beach) returned true
+}
 
 // A beach's hint is marked only once it has been counted.
 claim before hints.mark(played, _) {

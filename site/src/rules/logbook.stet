@@ -78,6 +78,9 @@ pub fn Logbook.beaches(self, hinted: [u32], removed: Set<u32>) -> List<Visit> {
       == (@has(:beach(beach)) or (hinted.has(beach) and not removed.has(beach)))
   }
 
+  // Those with an entry come first, just as the logbook has them, and no puzzle is listed.
+  spec entries = @visits.filter(visit => visit.level is :beach(_))
+  claim result.size >= entries.size and result[..entries.size] == entries
   claim every visit in result { visit.level is :beach(_) }
 
   played = @visits.filter(visit => visit.level is :beach(_))

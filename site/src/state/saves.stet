@@ -37,15 +37,15 @@ pub fn record_over(seen: [Play], played: Level, next: Game) -> Bool {
 // Removes a beach from the newest save. Returns false, and leaves it listed, if that can't be
 // saved.
 pub fn remove(beach: u32) -> Bool {
-  // The note hides only a beach with no entry, so it does no harm if the entry then has to stay.
-  claim before drop_entry(dropped) { dropped == beach and removals.note(beach) returned true }
   claim if result { removals.note(beach) returned true }
 
   look_for_damage()
+
+  // The note hides only a beach with no entry, so it does no harm if the entry then has to stay.
   removals.note(beach) and (not @records.has(:beach(beach)) or drop_entry(beach))
 }
 
-fn drop_entry(beach: u32) -> Bool {
+pub fn drop_entry(beach: u32) -> Bool {
   if copy @damaged_text is some(text) {
     var mended = copy @rescued.logbook
     mended.remove(beach)
