@@ -73,3 +73,73 @@ each of these jobs is only tested:
 - Removing one beach emptied the whole logbook.
 - A tab saved over turns that it hadn't seen.
 - Undo took back more than one turn.
+
+## January 8, 2027, at 8614485
+
+This review looked where the one above didn't. Two more bugs were found, and each sets down a piece
+that the player didn't mean to play. Undo takes it back. The two above weren't tried again, and the
+code hasn't changed.
+
+### What was tried
+
+Everything was tried on the released page, in Chromium. Touch and the pen were Chromium's emulation,
+and no real phone was used.
+
+- **Touch.** About 800 taps that slide or land on an edge, taps outside a dialog, repeated taps during
+  a show, and taps on a page that's scrolled.
+- **The keyboard.** Enter held on Undo, Hint, Start over and Play again, shortcuts behind each dialog,
+  and Caps Lock.
+- **What's drawn and said.** Over four whole beaches with long lanes, the green cells and growth of
+  nearly 400 crabs agreed with a separate model. In 55 shows, each mover and the length of its line
+  agreed with the preview. "Next" always named the piece that came.
+- **Screens.** Every button and cell could be reached at twelve sizes, from 320 by 256 to 1366 by 650.
+  Dark mode and forced colors were readable.
+- **The rest.** Two dozen odd or damaged saves, five locales, the smallest and largest beach numbers,
+  midnight during a game, leaving during a show, clearing the site's data, and Copy result. Nothing
+  panicked.
+
+### Bugs
+
+**1. On a phone that's scrolled down, tapping Undo three times plays a piece.**
+
+- Input: at 390 by 800, with touch and the old save, open `?beach=20270108`. Undo two turns, to
+  7, 1,327, 2. Scroll to the bottom, to read the last turn's moves. Tap Undo three times without
+  moving the finger. It was the same at each pace tried, from 0.2 to 0.8 seconds a tap.
+- Right answer: three turns are undone, for 6, 1,054, 5, as they are when the page isn't scrolled.
+  Pressing Undo again and again should never spend a turn.
+- What it did: the first tap undid a turn, and the page jumped down by 176 px, which put the beach
+  under the finger. The other two played Conch 11 on row 7, cell 6, for 6, 1,060, 2. With a mouse, in
+  a window of 700 by 800, the second click was enough to play a piece.
+
+**2. One tap that slides a little plays at once, with no preview.**
+
+- Input: at 390 by 800, with touch, open a fresh `?beach=1`. Touch at x 53, y 535, just above the
+  first piece in hand, slide 6 px up, and lift. Or touch row 2, cell 5 at x 235, y 293, slide 14 px to
+  the right, and lift.
+- Right answer: the score stays at 0, 0, 24, and at most a preview shows. README.md says "tap once to
+  look and again to play", and no cell had been looked at.
+- What it did: the first played Top shell 5 on row 7, cell 1, for 1, 3, 23. The second played it on
+  row 2, cell 6, for 2, 4, 23. Of 300 random taps on the beach that slid 4 to 14 px, 7 played unseen.
+  Those all slid over 13 px, which a real phone may take for a scroll.
+
+### For the owner to decide
+
+Each of these was seen, and could hurt a player.
+
+- **Hurrying with two presses of a key spends a turn or a hint.** On `?beach=1`, play row 4, cell 5,
+  and rest the mouse on row 6, cell 8. During the show, press Enter or Space twice, 0.12 seconds
+  apart. The first skips, and the second lays the lane, for 4, 64, 22. Two presses of H spend a hint,
+  which never comes back, and so do two taps on Hint 0.4 seconds apart. README.md says "Hurrying a
+  show never spends a turn", but spells that out only for double clicks and taps.
+- **A hint takes the preview away from a resting mouse, but not the click.** On `?beach=1`, rest the
+  mouse on row 6, cell 8, and press H. Row 7, cell 4 is lit, with a chain of 5, even if the mouse
+  moves within its cell. A click then plays the hint's piece on row 6, cell 8, for no chain, and the
+  hint is gone.
+- **A pen plays on its first tap,** so one that can't hover never shows a preview.
+- **Damage to a field's name isn't noticed.** Change the old save's first `"plays"` to `"plxys"`, or
+  its list to `null`. The finished beach opens at 0, 0, 24 with no notice, and the next save drops its
+  turns. With `best_chaim`, it loses its star in the list. The old text goes to `logbook.replaced`,
+  which README.md doesn't mention, and not to `logbook.unread`. The tests allow missing and unknown
+  fields on purpose, but README.md promises a notice for an entry with "any part that can't be read".
+- **At 800 by 390, "Undo the last turn" leaves the hand out of sight.** With the old save, the result
+  has to be scrolled to reach that button, and the panel then stays scrolled past the pieces and Undo.
