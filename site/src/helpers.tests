@@ -1,5 +1,5 @@
 import json
-import test_tabs { BrowserTab, css, open_tab }
+import test_tabs { BrowserTab, css, open_blank_tab, open_tab }
 import ./board/geometry { center }
 import ./rules/game { Game }
 import ./rules/grid { Cell }
@@ -14,6 +14,22 @@ pub fn open_muted(address: Str, browser: Str = "tab") -> BrowserTab {
   tab = open_tab(address, browser: browser)
   tab.store(:local, "muted", "true")
   tab
+}
+
+pub fn open_phone(address: Str) -> BrowserTab {
+  tab = open_blank_tab()
+  tab.add_touch_screen()
+  tab.resize(390, 800)
+  tab.store(:local, "muted", "true")
+  tab.visit(address)
+  tab
+}
+
+// Taps whatever is at this point of the window.
+pub fn touch_at(tab: BrowserTab, point: (F64, F64)) {
+  page = tab.bounding_box(css(".page"))
+  tab.finger_down(css(".page"), point.0 - page.x, point.1 - page.y)
+  tab.finger_up()
 }
 
 // Opens a game that has already been played this far.
