@@ -1,5 +1,11 @@
+import json
+import random
 import test_tabs { BoundingBox, BrowserTab, css, wait }
-import ../helpers { first_logbook, open_phone, open_muted, score, touch_at }
+import ../helpers { first_logbook, open_muted, open_phone, score, touch_at }
+import ../rules/day
+import ../rules/game { Game, Play }
+import ../rules/grid { cells }
+import ../rules/logbook { Logbook }
 
 with test_tabs
 
@@ -14,9 +20,10 @@ fn press_at(tab: BrowserTab, point: (F64, F64), is_finger: Bool) {
   tab.pointer_up()
 }
 
-fn scroll_to_bottom(tab: BrowserTab) {
-  tab.scroll_by(css(".pieces"), 0.0, 2000.0)
-  wait(1s)
+// This scrolls the page, or on a phone on its side, the panel.
+fn scroll_down(tab: BrowserTab, over: Str, distance: F64) {
+  tab.scroll_by(over, 0.0, distance)
+  wait(300ms)
 }
 
 test "three presses at one point of a page that's scrolled to the bottom undo three turns" {
@@ -27,7 +34,7 @@ test "three presses at one point of a page that's scrolled to the bottom undo th
   tab.store(:local, "logbook", first_logbook)
   for _ in 0..2 { tab.press("u") }
   expect score(tab) == "7 1,327 2"
-  scroll_to_bottom(tab)
+  scroll_down(tab, "Undo", 2000.0)
   expect tab.bounding_box(css(".page")).y < 0.0
   point = middle(tab.bounding_box("Undo"))
   for _ in 0..3 {
@@ -36,4 +43,84 @@ test "three presses at one point of a page that's scrolled to the bottom undo th
   }
 
   expect score(tab) == "6 1,054 5"
+}
+
+table Screen    | width: Int | height: Int | is_touch: Bool {
+  phone         | 390        | 800         | true
+  small_phone   | 320        | 568         | true
+  tiny_phone    | 300        | 560         | true
+  sideways      | 800        | 390         | true
+  narrow_window | 700        | 800         | false
+  low_window    | 1280       | 500         | false
+}
+
+fn open_on(screen: Screen, address: Str, saved: Str) -> BrowserTab {
+  tab = if screen.is_touch { open_phone(address) } else { open_muted(address) }
+  tab.resize(screen.width, screen.height)
+  tab.set_frame_rate(10)
+  tab.store(:local, "logbook", saved)
+  tab
+}
+
+// This day's title is one of the longest.
+const september_28: u32 = 20270928
+
+// The game as it stands before each turn of a day, whose lists of moves are long or short at
+// random.
+fn uneven_day(seed: Int) -> List<Game> {
+  var rng = random.new(seed), game = day.deal(september_28), games = List<Game>()
+  while not game.is_over() {
+    games.push(game)
+    card = rng.below(4)
+    turns = cells.filter_map(cell => game.forecast(Play { card, cell }))
+    longest = turns.max_by(turn => turn.moves.size) else panic("nowhere to play")
+    _ = game.play(if rng.below(3) == 0 { turns[rng.below(turns.size)].play } else { longest.play })
+  }
+
+  games
+}
+
+test "on any screen, however it's scrolled, Undo stays put through a whole day and spends nothing" {
+  set_time_limit(120s)
+  screen = Screen.all[each(0..Screen.all.size)]
+  games = uneven_day(screen.width)
+  var logbook = Logbook {}
+  logbook.record(:beach(september_28), games[games.size - 1])
+  tab = open_on(screen, "/?beach={september_28}", json.encode(logbook))
+  var button = tab.bounding_box("Undo")
+  for turns, game in reverse games[..games.size - 1] {
+    // Now and then the player scrolls on, as far as leaves Undo in sight.
+    if turns % 3 == 1 {
+      top = if screen == :sideways { tab.bounding_box(css(".panel")).y } else { 0.0 }
+      scroll_down(tab, "Undo", button.y - top)
+      button = tab.bounding_box("Undo")
+    }
+
+    press_at(tab, middle(button), screen.is_touch)
+    wait(600ms)
+
+    // A button sinks by a pixel as it's pressed.
+    (was, now) = (middle(button), middle(tab.bounding_box("Undo")))
+    expect (now.0 - was.0).abs() < 1.5 and (now.1 - was.1).abs() < 1.5
+    expect score(tab) == "{game.longest_chain} {game.joy.with_commas()} {game.turns_left}"
+  }
+
+  for _ in 0..2 {
+    press_at(tab, middle(button), screen.is_touch)
+    wait(600ms)
+  }
+
+  expect score(tab) == "0 0 24" and tab.is_visible("Hint (3)")
+}
+
+test "on any screen, nothing that plays or gives a hint takes the place of a result's Undo" {
+  set_time_limit(120s)
+  screen = Screen.all[each(0..Screen.all.size)]
+  tab = open_on(screen, each("/?beach=20270108", "/?puzzle=3"), first_logbook)
+  scroll_down(tab, css(".ending h3"), 2000.0)
+  button = tab.bounding_box("Undo the last turn")
+  press_at(tab, middle(button), screen.is_touch)
+  wait(600ms)
+  expect tab.texts(css(".scoreboard dd"))[2] == "1"
+  for box in tab.bounding_boxes(css(".cell, .hand .end")) { expect not box.overlaps(button) }
 }
