@@ -12,10 +12,13 @@
 main { display: grid; grid-template-columns: minmax(0, 36rem); justify-content: center; gap: 0.6rem; padding: 2.2rem 0.6rem 0.75rem }
 .heading { display: flex; flex-wrap: wrap; align-items: baseline; justify-content: space-between }
 h2 { margin: 0; font-size: 1.45rem }
-.tide { color: var(--faint-ink); font-style: italic }
+
+/* Every tide takes the same room, so that an undo can't wrap the heading and move Undo. */
+.tide { min-width: 6.5em; color: var(--faint-ink); font-style: italic; text-align: end }
 .tip { width: 100%; margin: 0.2rem 0 0; font-size: 0.92rem; line-height: 1.35 }
 .shore { margin-inline: -0.5rem }
-.panel { display: grid; align-content: start; gap: 0.6rem; padding-top: 0.3rem; outline: none }
+.panel { padding-top: 0.3rem; outline: none }
+#panel-contents { display: grid; align-content: start; gap: 0.6rem }
 
 .toolbar { display: flex; gap: 0.4rem }
 .toolbar button { background: rgb(0 30 50 / 0.3); color: white; outline-color: white }
@@ -56,6 +59,7 @@ h2 { margin: 0; font-size: 1.45rem }
   h2 { font-size: 1.1rem }
   .tip { margin: 0; font-size: 0.8rem; line-height: 1.2 }
   .shore { grid-area: 1 / 1 / -1; margin: 0 }
-  .panel { grid-auto-rows: max-content; gap: 0.2rem; padding-bottom: 0.5rem; overflow-y: auto }
+  .panel { padding-bottom: 0.5rem; overflow-y: auto }
+  #panel-contents { gap: 0.2rem }
   .toolbar button { min-height: 2.2rem }
 }

@@ -15,6 +15,7 @@ import ./rules/level
 import ./sea { Sea }
 import ./state/hint_counts
 import ./state/hints
+import ./state/panel_height
 import ./state/playback
 import ./state/removals
 import ./state/saves
@@ -61,12 +62,14 @@ view Page() {
       <Scoreboard shown={playback.shown_game}/>
       <div class="shore"><Board/></div>
       <div class="panel" tabindex="-1">
-        if playback.shown_game.is_over() {
-          <Ending/>
-        } else {
-          <Hand/>
-          <Notes/>
-        }
+        <div id="panel-contents" style.min-height="{panel_height.least}px">
+          if playback.shown_game.is_over() {
+            <Ending/>
+          } else {
+            <Hand/>
+            <Notes/>
+          }
+        </div>
       </div>
     </main>
     if @open_dialog == :levels { <Levels on.close={@open_dialog = none}/> }

@@ -1,4 +1,7 @@
-.ending { display: grid; gap: 0.55rem; text-align: center }
+/* Even a puzzle's is tall enough that Hint doesn't take the place of its Undo. */
+.ending { display: flex; flex-direction: column; gap: 0.55rem; min-height: 12rem; text-align: center }
+.undo { margin-top: auto }
+
 h3, p, figure { margin: 0 }
 h3 { color: var(--coral); font-size: 1.5rem }
 .pair { display: grid; grid-template-columns: 1fr 1fr; gap: 0.5rem }

@@ -22,7 +22,7 @@ pub view Ending() {
       :beach(_) => <EndOfDay played={session.current}/>
       :puzzle(number) => <EndOfPuzzle number={number} longest={session.current.longest_chain}/>
     }
-    <button class="ghost small" on.click={controls.undo()}>"Undo the last turn"</button>
+    <button class="undo ghost small" on.click={controls.undo()}>"Undo the last turn"</button>
   </section>
 }
 

@@ -24,7 +24,10 @@
 
 .row { --gap: 0.1rem }
 .row button:not(.icon) { gap: 0.25rem; padding-inline: 0.35rem }
-.coming { flex: 1 1 1.5rem; max-width: 2.75rem }
+
+/* This takes the same room however many pieces are to come, so that Undo stays where it is. */
+.next { display: flex; flex: 1 1 6.75rem; align-items: center; gap: var(--gap); min-width: 0; height: 2.5rem }
+.coming { flex: 1 1 0; min-width: 0; max-width: 2.75rem }
 .muted { color: var(--faint-ink) }
 
 @media (width < 52rem) {

@@ -30,14 +30,14 @@ pub view Hand() {
       }
     </div>
     <div class="row">
-      if not @coming.is_empty() {
-        <span class="muted">"Next"</span>
+      <div class="next">
+        if not @coming.is_empty() { <span class="muted">"Next"</span> }
         for i, tile in @coming key i {
           <span class="coming" role="img" aria-label={tile_name(tile)}>
             <TileIcon tile={tile}/>
           </span>
         }
-      }
+      </div>
       <HintButton/>
       <button class="ghost" disabled={@game.turns.is_empty()} on.click={controls.undo()}>
         <Icon name={icons.undo_2}/>"Undo"

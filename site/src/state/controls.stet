@@ -5,6 +5,7 @@ import ../rules/game { Play, Turn }
 import ../rules/grid { Cell }
 import ../rules/outlook { Outlook, look_ahead }
 import ../words { level_title }
+import ./panel_height
 import ./playback
 import ./removals
 import ./saves
@@ -55,12 +56,14 @@ pub fn set_down(cell: Cell) {
   before = copy session.current
   turn = session.make(Play { card: @card, cell }) else return
   @aim = none
+  panel_height.release()
   playback.perform(turn, before)
 }
 
 pub fn undo() {
   last = session.current.plays().last() else return
   @chosen_card = last.card
+  panel_height.hold()
   session.undo()
 }
 
@@ -81,6 +84,7 @@ pub action start_over() {
   }
 
   @chosen_card = 0
+  panel_height.release()
   session.start_over(cleared)
 }
 
@@ -107,6 +111,7 @@ task start_each_level_afresh {
   restart on session.open_level
 
   start_over.stop()
+  panel_height.release()
 
   @chosen_card = 0
   @aim = none
