@@ -25,10 +25,12 @@ pub fn open_phone(address: Str) -> BrowserTab {
   tab
 }
 
-// Taps whatever is at this point of the window.
-pub fn touch_at(tab: BrowserTab, point: (F64, F64)) {
+// Taps whatever is at this point of the window, and may slide before lifting.
+pub fn touch_at(tab: BrowserTab, point: (F64, F64), slide: (F64, F64)? = none) {
   page = tab.bounding_box(css(".page"))
-  tab.finger_down(css(".page"), point.0 - page.x, point.1 - page.y)
+  (x, y) = (point.0 - page.x, point.1 - page.y)
+  tab.finger_down(css(".page"), x, y)
+  if slide is some((right, down)) { tab.finger_move(css(".page"), x + right, y + down) }
   tab.finger_up()
 }
 

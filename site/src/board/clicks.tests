@@ -1,5 +1,5 @@
 import test_tabs { BrowserTab, css, wait }
-import ../helpers { click_cell, on_cell, open_muted, score }
+import ../helpers { click_cell, on_cell, open_muted, open_phone, score, touch_at }
 
 with test_tabs
 
@@ -77,4 +77,17 @@ test "with no show running, a double or triple tap plays once and lets its show 
   expect tab.is_visible("Skip")
   wait(10s)
   expect tab.texts(css(".scoreboard dd"))[2] == "23"
+}
+
+test "a tap that slides onto a cell, from the sand's edge or from another cell, only looks" {
+  tab = open_phone("/?beach=1")
+  touch_at(tab, (53.0, 535.0), slide: (0.0, -6.0))
+  expect not tab.is_visible("Skip") and score(tab) == "0 0 24"
+  touch_at(tab, (235.0, 293.0), slide: (14.0, 0.0))
+  expect not tab.is_visible("Skip") and score(tab) == "0 0 24"
+  tab.tap(css("#cell-26"))
+  expect tab.is_visible("Here: a chain of 4") and score(tab) == "0 0 24"
+  tab.tap(css("#cell-26"))
+  tab.tap("Skip")
+  expect score(tab) == "4 64 23"
 }
