@@ -1,5 +1,5 @@
 import json
-import test_tabs { BrowserTab, css, open_blank_tab, open_tab }
+import test_tabs { BoundingBox, BrowserTab, css, open_blank_tab, open_tab }
 import ./board/geometry { center }
 import ./rules/game { Game }
 import ./rules/grid { Cell }
@@ -24,6 +24,8 @@ pub fn open_phone(address: Str) -> BrowserTab {
   tab.visit(address)
   tab
 }
+
+pub fn middle(box: BoundingBox) -> (F64, F64) { (box.x + box.width / 2.0, box.y + box.height / 2.0) }
 
 // Taps whatever is at this point of the window, and may slide before lifting.
 pub fn touch_at(tab: BrowserTab, point: (F64, F64), slide: (F64, F64)? = none) {
@@ -51,6 +53,11 @@ pub fn open_saved(level: Level, game: Game) -> BrowserTab {
 pub fn cell_at(row: Int, place: Int) -> Cell { Cell((row - 1) * 15 / 2 + place - 1) }
 
 pub fn point_at(tab: BrowserTab, cell: Cell) { tab.hover(css("#cell-{cell}")) }
+
+pub fn aimed_cell(tab: BrowserTab) -> Cell? {
+  if tab.count(css(".aimed")) == 0 { return none }
+  Cell.of(try (try tab.attribute(css(".aimed"), "id")).strip_prefix("cell-")?.to_int())
+}
 
 // The words of the marks of this class, and the cell that each is on.
 pub fn marks(tab: BrowserTab, class: Str) -> List<(Text, Cell)> {

@@ -1,6 +1,6 @@
 import test_tabs { BrowserTab, css, wait }
-import ./helpers { click_cell, held, on_cell, open_muted, play_at, score }
-import ./rules/grid { Cell, Direction }
+import ./helpers { aimed_cell, click_cell, held, on_cell, open_muted, play_at, score }
+import ./rules/grid { Direction }
 
 with test_tabs
 
@@ -130,11 +130,6 @@ test "when no cell is lit up, Enter shows a play before it makes it" {
 type Nearby = Int where 19 <= it <= 21
 type Aiming = point(Nearby) | leave | number | arrow(Direction)
 type Aimings = List<Aiming> where it.size <= 6
-
-fn aimed_cell(tab: BrowserTab) -> Cell? {
-  if tab.count(css(".aimed")) == 0 { return none }
-  Cell.of(try (try tab.attribute(css(".aimed"), "id")).strip_prefix("cell-")?.to_int())
-}
 
 test "however the mouse and keys are mixed, the keys act on the cell that's lit up" (
   steps: Aimings,

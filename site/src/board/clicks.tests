@@ -1,5 +1,12 @@
+import json
+import random
 import test_tabs { BrowserTab, css, wait }
-import ../helpers { click_cell, on_cell, open_muted, open_phone, score, touch_at }
+import ../helpers {
+  aimed_cell, click_cell, middle, on_cell, open_muted, open_phone, score, touch_at,
+}
+import ../rules/game { Play }
+import ../rules/grid { cells }
+import ../rules/logbook { Logbook }
 
 with test_tabs
 
@@ -90,4 +97,32 @@ test "a tap that slides onto a cell, from the sand's edge or from another cell, 
   tab.tap(css("#cell-26"))
   tab.tap("Skip")
   expect score(tab) == "4 64 23"
+}
+
+fn saved_plays(tab: BrowserTab) -> List<Play> {
+  json.decode<Logbook>(tab.stored(:local, "logbook") else return []).visit(:beach(1)).plays
+}
+
+test "wherever a finger lands and slides, it plays only on the cell that was lit as it came down" {
+  set_time_limit(120s)
+  tab = open_phone("/?beach=1")
+  tab.set_reduced_motion(true)
+  var rng = random.new(each(1, 2, 3))
+  for _ in 0..30 {
+    (lit, earlier) = (aimed_cell(tab), saved_plays(tab))
+    anywhere = cells[rng.below(cells.size)]
+    goal = if rng.below(3) == 0 { lit else anywhere } else { anywhere }
+
+    // A cell is 48 pixels across, so the finger lands near its edge and slides toward its middle.
+    (x, y) = middle(tab.bounding_box(css("#cell-{goal}")))
+    (angle, reach, slide) =
+      (6.28 * rng.float(), 20.0 + 8.0 * rng.float(), F64(14 - rng.below(3) * 4))
+    (across, down) = (angle.cos(), angle.sin())
+    landing = ((x + reach * across).clamp(1.0, 389.0), y + reach * down)
+    touch_at(tab, landing, slide: (-slide * across, -slide * down))
+    wait(rng.below(2) * 600ms)
+    for play in saved_plays(tab)[earlier.size..] { expect play.cell == lit }
+  }
+
+  expect not saved_plays(tab).is_empty()
 }

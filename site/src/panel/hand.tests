@@ -1,15 +1,13 @@
 import json
 import random
-import test_tabs { BoundingBox, BrowserTab, css, wait }
-import ../helpers { first_logbook, open_muted, open_phone, score, touch_at }
+import test_tabs { BrowserTab, css, wait }
+import ../helpers { first_logbook, middle, open_muted, open_phone, score, touch_at }
 import ../rules/day
 import ../rules/game { Game, Play }
 import ../rules/grid { cells }
 import ../rules/logbook { Logbook }
 
 with test_tabs
-
-fn middle(box: BoundingBox) -> (F64, F64) { (box.x + box.width / 2.0, box.y + box.height / 2.0) }
 
 // Presses whatever is at this point of the window.
 fn press_at(tab: BrowserTab, point: (F64, F64), is_finger: Bool) {
