@@ -21,6 +21,7 @@ import ./state/removals
 import ./state/saves
 import ./state/session
 import ./state/sound { Speaker, WebAudio }
+import ./state/touchdown
 import ./words { level_title }
 
 with Speaker = WebAudio {}
@@ -51,7 +52,11 @@ live tide: Tide? = if session.open_level is :beach(_) {
 }
 
 view Page() {
-  <div class="page light tide-{(@tide else :morning).name}" on.keydown={keys.press(event)}>
+  <div
+    class="page light tide-{(@tide else :morning).name}"
+    on.keydown={keys.press(event)}
+    on.pointerdown={touchdown.note(event)}
+  >
     <Sea><Toolbar/></Sea>
     <main>
       <div class="heading">

@@ -25,7 +25,9 @@ pub fn open_phone(address: Str) -> BrowserTab {
   tab
 }
 
-pub fn middle(box: BoundingBox) -> (F64, F64) { (box.x + box.width / 2.0, box.y + box.height / 2.0) }
+pub fn middle(box: BoundingBox) -> (F64, F64) {
+  (box.x + box.width / 2.0, box.y + box.height / 2.0)
+}
 
 // Taps whatever is at this point of the window, and may slide before lifting.
 pub fn touch_at(tab: BrowserTab, point: (F64, F64), slide: (F64, F64)? = none) {

@@ -6,6 +6,7 @@ import ../state/controls
 import ../state/hints
 import ../state/playback
 import ../state/session
+import ../state/touchdown { Touchdown }
 import ../words { cell_label }
 import ./geometry { center }
 
@@ -63,38 +64,19 @@ fn move_cursor(event: KeyEvent, direction: Direction) {
   Window.focus("cell-{controls.cursor}")
 }
 
-// How things stood when a button or a finger came down, since a show may end before its click.
-data Touchdown {
-  time_stamp: F64 = 0.0,
-  is_finger: Bool = false,
-  // A finger can't hover, so its first tap on a cell only shows what would happen.
-  is_first_tap: Bool = false,
-  // For the rest of a double or triple tap, this goes by its first tap.
-  began_in_show: Bool = false,
-}
-
 view CellButton(cell: Cell) {
+  // The touchdown of this cell's last click.
   var latest = Touchdown {}
 
-  // A screen reader may click with no touchdown.
-  var awaits_click = false
-
-  fn touch_down(event: PointerEvent) {
-    // Not every browser counts taps, as it does clicks.
-    is_in_a_row =
-      event.touch and @latest.is_finger and event.time_stamp - @latest.time_stamp < double_tap_ms
-    @awaits_click = true
-    @latest = Touchdown {
-      time_stamp: event.time_stamp,
-      is_finger: event.touch,
-      is_first_tap: event.touch and controls.aim != cell,
-      began_in_show: if is_in_a_row { @latest.began_in_show } else { playback.is_playing },
-    }
-  }
-
   fn click(event: PointerEvent) {
-    down = if @awaits_click { @latest } else { Touchdown {} }
-    @awaits_click = false
+    var down = touchdown.take_for(event)
+
+    // The rest of a double or triple tap goes by its first. Not every browser counts taps, as it
+    // does clicks.
+    is_in_a_row =
+      down.is_finger and @latest.is_finger and down.time_stamp - @latest.time_stamp < double_tap_ms
+    if is_in_a_row { down.began_in_show = @latest.began_in_show }
+    @latest = down
     if event.click_count > 1 {
       // A mouse's first click has already played or skipped, and the rest must do neither.
       if not down.is_finger { return }
@@ -103,7 +85,8 @@ view CellButton(cell: Cell) {
       if playback.is_playing and not down.began_in_show { return }
     }
 
-    if down.is_first_tap {
+    // A finger can't hover, so its first tap on a cell only shows what would happen.
+    if down.is_finger and down.lit != cell {
       controls.aim_at(cell)
     } else if not down.began_in_show {
       controls.set_down(cell)
@@ -128,7 +111,6 @@ view CellButton(cell: Cell) {
     aria-label={cell_label(session.current.village, cell)}
     on.pointerenter={if not event.touch { controls.aim_at(cell) }}
     on.pointerleave={if not event.touch { controls.aim_at(none) }}
-    on.pointerdown={touch_down(event)}
     on.click={click(event)}
     on.focus={controls.aim_at(cell)}
     on.keydown.enter={press(event)}

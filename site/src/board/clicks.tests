@@ -126,3 +126,18 @@ test "wherever a finger lands and slides, it plays only on the cell that was lit
 
   expect not saved_plays(tab).is_empty()
 }
+
+test "a finger that comes down during a show spends nothing by sliding onto a cell or onto Hint" {
+  tab = open_phone("/?beach=1")
+  for _ in 0..2 { tab.tap(css("#cell-26")) }
+  tab.tap(css("#cell-45"))
+  wait(nearly_over)
+  (x, y, right, down) = each((53.0, 535.0, 0.0, -6.0), (160.0, 656.0, 14.0, 0.0))
+  expect tab.is_visible("Skip")
+  tab.finger_down(css(".page"), x, y)
+  wait(300ms)
+  expect not tab.is_visible("Skip")
+  tab.finger_move(css(".page"), x + right, y + down)
+  tab.finger_up()
+  expect saved_plays(tab).size == 1 and tab.is_visible("Hint (3)")
+}

@@ -5,6 +5,7 @@ import ../state/controls
 import ../state/hints
 import ../state/playback
 import ../state/session
+import ../state/touchdown
 import ../words { tile_name }
 
 const pieces_foreseen = 3
@@ -58,19 +59,12 @@ pub view Hand() {
 // A click that's meant to hurry the crabs mustn't spend a hint, even if it's a double click or the
 // show ends before the button comes up.
 view HintButton() {
-  var began_in_show = false
-
   fn click(event: PointerEvent) {
-    is_hurrying = @began_in_show and event.click_count > 0 and not playback.is_playing
+    is_hurrying = touchdown.take_for(event).began_in_show and not playback.is_playing
     if event.click_count <= 1 and not is_hurrying { hints.ask() }
   }
 
-  <button
-    class="ghost end"
-    aria-keyshortcuts="H"
-    on.pointerdown={@began_in_show = playback.is_playing}
-    on.click={click(event)}
-  >
+  <button class="ghost end" aria-keyshortcuts="H" on.click={click(event)}>
     <Icon name={icons.lightbulb}/>
     if hints.left is some(left) { "Hint ({left})" } else { "Hint" }
   </button>
