@@ -1,3 +1,4 @@
+import random
 import test_tabs { BrowserTab, wait }
 import ../helpers { cell_at, click_cell, on_cell, open_muted, point_at, score }
 import ./hints { hint_shown }
@@ -49,4 +50,62 @@ test "two quick presses of H, or taps on Hint, only skip a show, and a later one
 
   if is_key { tab.press("h") } else { tab.tap("Hint (3)") }
   expect hint_shown(tab) is not none and tab.is_visible("Hint (2)")
+}
+
+// Each way to skip a show that would otherwise spend something.
+table Way       | key: Str? | is_on_hint: Bool {
+  enter         | "enter"   | false
+  space         | "space"   | false
+  h             | "h"       | false
+  click_on_hint | none      | true
+  enter_on_hint | "enter"   | true
+  space_on_hint | "space"   | true
+}
+
+fn press(tab: BrowserTab, way: Way) {
+  if way.key is some(key) { tab.press(key) } else { tab.click("Hint (3)") }
+}
+
+fn expect_one_spent(tab: BrowserTab, way: Way) {
+  spent = if way is :enter | :space { ("4 64 22", false) } else { ("4 64 23", true) }
+  expect (score(tab), tab.is_visible("Hint (2)")) == spent
+}
+
+test "however a show is skipped, repeats spend nothing until a longer pause or another key" {
+  set_time_limit(120s)
+  way = Way.all[each(0..Way.all.size)]
+  other_key = each("", "x", "shift")
+  var rng = random.new(10 * Int(way) + other_key.size)
+  tab = open_in_show()
+  if way.is_on_hint { tab.focus("Hint (3)") }
+  press(tab, way)
+  for pause in [rng.below(500), 500, 0, rng.below(500), rng.below(500)] {
+    wait(Duration.from_ms(pause))
+    press(tab, way)
+    expect_only_skipped(tab)
+  }
+
+  if other_key.is_empty() { wait(501ms) } else { tab.press(other_key) }
+  press(tab, way)
+  expect_one_spent(tab, way)
+}
+
+test "a key that skips a show spends nothing as it comes up, or if it's then pressed again at once" {
+  set_time_limit(120s)
+  way = Way.all[each(0..Way.all.size)]
+  key = way.key else return
+  tab = open_in_show()
+  if way.is_on_hint { tab.focus("Hint (3)") }
+
+  // The key is held for longer than the show has left, and repeats after a long delay.
+  wait(4500ms)
+  expect tab.is_visible("Skip")
+  tab.key_down(key)
+  wait(700ms)
+  tab.key_repeat(key)
+  tab.key_up(key)
+  expect_only_skipped(tab)
+  wait(100ms)
+  tab.press(key)
+  expect_only_skipped(tab)
 }
