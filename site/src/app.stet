@@ -15,6 +15,7 @@ import ./rules/level
 import ./sea { Sea }
 import ./state/hint_counts
 import ./state/hints
+import ./state/hurry
 import ./state/panel_height
 import ./state/playback
 import ./state/removals
@@ -40,6 +41,9 @@ claim before saves.drop_entry(beach) {
 claim before hints.mark(played, _) {
   if played is :beach(number) { hint_counts.spend(number) returned true }
 }
+
+// No button or key may ask for a hint with a press that's only meant to hurry the crabs.
+claim before hints.ask() { hurry.takes_key returned false or hurry.takes_hint_click returned false }
 
 type Dialog = levels | help
 

@@ -2,6 +2,7 @@
 import widgets/shortcuts { Command }
 import ./state/controls
 import ./state/hints
+import ./state/hurry
 
 pub type Shortcut = hold(Size) | undo | hint
 
@@ -17,6 +18,8 @@ pub const commands: List<Command<Shortcut>> = [
 var listener = shortcuts.Listener()
 
 pub fn press(event: KeyEvent) {
+  hurry.hear(event)
+
   // There's no Redo, so a key that's held down mustn't go on undoing.
   if event.repeat { return }
   match @listener.press(event, commands) {
@@ -25,7 +28,7 @@ pub fn press(event: KeyEvent) {
       Window.focus("cell-{controls.cursor}")
     }
     some(:undo) => controls.undo()
-    some(:hint) => hints.ask()
+    some(:hint) => if not hurry.takes_key(event) { hints.ask() }
     none => {}
   }
 }

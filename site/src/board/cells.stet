@@ -4,6 +4,7 @@ import ../rules/grid { Cell, Direction, distance }
 import ../rules/walking { walking_distance, walks_from }
 import ../state/controls
 import ../state/hints
+import ../state/hurry
 import ../state/playback
 import ../state/session
 import ../state/touchdown { Touchdown }
@@ -48,10 +49,10 @@ fn press(event: KeyEvent) {
   if not take_key(event) { return }
 
   // A key that's held down would skip the chain that it started, or play as soon as it had skipped.
-  if event.repeat { return }
+  if event.repeat or hurry.takes_key(event) { return }
 
   // With no cell lit up, the player can't see where the piece would go.
-  if controls.aim is none and not playback.is_playing {
+  if controls.aim is none {
     controls.aim_at(controls.cursor)
   } else {
     controls.set_down(controls.cursor)

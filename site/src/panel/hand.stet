@@ -3,9 +3,8 @@ import icons { Icon }
 import ../board/tile_art { TileIcon }
 import ../state/controls
 import ../state/hints
-import ../state/playback
+import ../state/hurry
 import ../state/session
-import ../state/touchdown
 import ../words { tile_name }
 
 const pieces_foreseen = 3
@@ -56,15 +55,18 @@ pub view Hand() {
   </section>
 }
 
-// A click that's meant to hurry the crabs mustn't spend a hint, even if it's a double click or the
-// show ends before the button comes up.
 view HintButton() {
-  fn click(event: PointerEvent) {
-    is_hurrying = touchdown.take_for(event).began_in_show and not playback.is_playing
-    if event.click_count <= 1 and not is_hurrying { hints.ask() }
+  // A key's click doesn't say which key it was, and Space only clicks as it comes up.
+  fn press(event: KeyEvent) {
+    if event.key is not ("Enter" | " ") { return }
+    if event.repeat or hurry.takes_key(event) { event.prevent_default() }
   }
 
-  <button class="ghost end" aria-keyshortcuts="H" on.click={click(event)}>
+  fn click(event: PointerEvent) {
+    if not hurry.takes_hint_click(event) and event.click_count <= 1 { hints.ask() }
+  }
+
+  <button class="ghost end" aria-keyshortcuts="H" on.keydown={press(event)} on.click={click(event)}>
     <Icon name={icons.lightbulb}/>
     if hints.left is some(left) { "Hint ({left})" } else { "Hint" }
   </button>

@@ -4,7 +4,6 @@ import ../rules/game { Play }
 import ../rules/level { Level }
 import ./controls
 import ./hint_counts
-import ./playback
 import ./session
 
 var given: (Level, Play)? = none
@@ -29,7 +28,6 @@ pub fn ask() {
   // Asking saves nothing but a beach's count, so it can't change a game or a record.
   claim never uses Storage.set except [hint_counts.spend]
 
-  if playback.is_playing { return playback.cut_short() }
   if session.current.is_over() or not session.catch_up(session.open_level) { return }
   if @marked is none { find_hint(session.open_level) }
   play = copy @marked else return
