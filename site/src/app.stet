@@ -43,7 +43,9 @@ claim before hints.mark(played, _) {
 }
 
 // No button or key may ask for a hint with a press that's only meant to hurry the crabs.
-claim before hints.ask() { hurry.takes_key returned false or hurry.takes_hint_click returned false }
+claim before hints.ask() {
+  hurry.takes_key returned false or hurry.takes_hint_click returned false
+}
 
 type Dialog = levels | help
 

@@ -105,6 +105,14 @@ pub fn open_three_beaches() -> BrowserTab {
   tab
 }
 
+pub const no_beaches = "The beaches that you play will be listed here."
+
+// Opens the list, unless it's open.
+pub fn rows(tab: BrowserTab) -> List<Text> {
+  if not tab.is_visible("Your beaches") { tab.click("Beaches and puzzles") }
+  if tab.is_visible(no_beaches) { [] } else { tab.texts(css("tbody tr")) }
+}
+
 // The list has to be open.
 pub fn remove_beach(tab: BrowserTab, title: Str) {
   tab.click("Remove {title}")

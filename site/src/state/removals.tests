@@ -3,7 +3,7 @@ import random
 import test_tabs { BrowserTab, css }
 import ../helpers {
   cell_at, click_cell, first_logbook, held, open_muted, open_three_beaches, pieces, play_at,
-  remove_beach, score,
+  no_beaches, remove_beach, rows, score,
 }
 import ../rules/game { Play }
 import ../rules/logbook { Logbook, Visit }
@@ -14,14 +14,7 @@ with test_tabs
 const beach_1 = "Beach 1 ☆☆☆ 4 64 1 0 Remove"
 const beach_2 = "Beach 2 ☆☆☆ 2 14 1 0 Remove"
 const january_8 = "January 8, 2027 ★☆☆ 7 1,453 24 0 Remove"
-const no_beaches = "The beaches that you play will be listed here."
 const not_removed = "That beach couldn't be removed on this device."
-
-// Opens the list, unless it's open.
-fn rows(tab: BrowserTab) -> List<Text> {
-  if not tab.is_visible("Your beaches") { tab.click("Beaches and puzzles") }
-  if tab.is_visible(no_beaches) { [] } else { tab.texts(css("tbody tr")) }
-}
 
 fn all_stored(tab: BrowserTab) -> List<(Text, Text?)> {
   tab.stored_keys(:local).map(key => (key, tab.stored(:local, key)))
