@@ -1,5 +1,8 @@
+import json
 import test_tabs { BrowserTab }
 import ../helpers { cell_at, first_logbook, open_muted, play_at, rows, score }
+import ../rules/game { Play }
+import ../rules/logbook { Logbook, Visit }
 
 with test_tabs
 
@@ -26,4 +29,44 @@ test "with a damaged save, another tab's turn leaves this tab's unsaved turns an
   expect score(other) == "4 40 0"
   other.reload()
   expect score(other) == "4 40 0"
+}
+
+// The old save, with a turn on this beach too.
+fn with_turn_on(beach: u32) -> Text {
+  var logbook = json.decode<Logbook>(first_logbook)
+  logbook.visits.push(Visit { level: :beach(beach), plays: [Play { card: 0, cell: 0 }] })
+  json.encode(logbook)
+}
+
+fn any_first_save() -> Text? {
+  saves: List<Text?> = [none, first_logbook, damaged]
+  saves[each(0..saves.size)]
+}
+
+test "whatever another tab saves, a tab keeps its unsaved turns, and saves nothing over that" {
+  set_time_limit(120s)
+  tab = open_muted("/?beach=1")
+  tab.store(:local, "logbook", any_first_save())
+  play_unsaved(tab, [cell_at(4, 5), cell_at(6, 8)])
+  newer = match each("this beach", "another beach", "all removed", "new damage", "all damaged") {
+    "this beach" => with_turn_on(1)
+    "another beach" => with_turn_on(2)
+    "all removed" => `{"visits":[]}`
+    "new damage" => with_turn_on(1).replace("1453},", "1453},8,")
+    else => "[not a logbook"
+  }
+
+  tab.store(:local, "logbook", newer, is_heard: each(true, false))
+  tab.store(:local, "logbook.unread", "the other tab's copy")
+  expect score(tab) == "4 64 22" and tab.is_visible(unsaved)
+
+  // Each of these looks for a newer save.
+  tab.press("h")
+  expect score(tab) == "4 64 22"
+  tab.press("u")
+  expect score(tab) == "4 64 23"
+  play_at(tab, cell_at(6, 8))
+  expect rows(tab)[0].starts_with("Beach 1 ") and score(tab) == "4 64 22"
+  expect tab.stored(:local, "logbook") == newer
+  expect tab.stored(:local, "logbook.unread") == "the other tab's copy"
 }
