@@ -50,6 +50,7 @@ pub fn drop_entry(beach: u32) -> Bool {
     var mended = copy @rescued.logbook
     mended.remove(beach)
     is_saved = save_over(text, mended)
+    if is_saved { @has_unsaved_turns = false }
     look_for_damage()
     return is_saved
   }
@@ -69,6 +70,8 @@ fn save_over(damaged: Str, mended: Logbook) -> Bool {
     replaced == damaged and set_aside(damaged) returned true
   }
 
+  // Another tab may have saved since, and then its own copies must stay as they are too.
+  if Storage.get(:local, logbook_key) != damaged { return false }
   set_aside(damaged) and Storage.set_if_unchanged(:local, logbook_key, damaged, json.encode(mended))
 }
 
@@ -86,14 +89,15 @@ fn set_aside(text: Str) -> Bool {
   Storage.set(:local, unread_key, text)
 }
 
-// Takes in the newest save, whether or not this tab had heard of it.
+// Takes in the newest save, whether or not this tab had heard of it. Like the slot, it takes in
+// nothing while there are unsaved turns, which that would wipe.
 pub fn look_for_damage() {
+  if @has_unsaved_turns { return }
   @saved.read_again()
   newest = if @saved.is_unreadable { Storage.get(:local, logbook_key) } else { none }
   if newest == @damaged_text { return }
   @rescued = if newest is some(text) { rescue.salvage(text) } else { Rescued {} }
   @damaged_text = newest
-  @has_unsaved_turns = false
 }
 
 task look_on_opening { look_for_damage() }

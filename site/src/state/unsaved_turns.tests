@@ -70,3 +70,12 @@ test "whatever another tab saves, a tab keeps its unsaved turns, and saves nothi
   expect tab.stored(:local, "logbook") == newer
   expect tab.stored(:local, "logbook.unread") == "the other tab's copy"
 }
+
+test "unsaved turns outlast the logbook being cleared" {
+  tab = open_muted("/?beach=1")
+  tab.store(:local, "logbook", any_first_save())
+  play_unsaved(tab, [cell_at(4, 5)])
+  tab.store(:local, "logbook", none, is_heard: each(true, false))
+  play_at(tab, cell_at(6, 8))
+  expect score(tab) == "4 64 22"
+}
