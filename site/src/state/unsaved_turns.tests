@@ -1,6 +1,6 @@
 import json
 import test_tabs { BrowserTab }
-import ../helpers { cell_at, first_logbook, open_muted, play_at, rows, score }
+import ../helpers { cell_at, first_logbook, open_muted, play_at, remove_beach, rows, score }
 import ../rules/game { Play }
 import ../rules/logbook { Logbook, Visit }
 
@@ -8,6 +8,7 @@ with test_tabs
 
 const damaged: Text = first_logbook.replace("1453},", "1453},7,")
 const unsaved = "Your changes couldn't be saved on this device."
+const not_removed = "That beach couldn't be removed on this device."
 
 // Plays on beach 1 while storage is full, and then makes room.
 fn play_unsaved(tab: BrowserTab, cells: [Int]) {
@@ -78,4 +79,22 @@ test "unsaved turns outlast the logbook being cleared" {
   tab.store(:local, "logbook", none, is_heard: each(true, false))
   play_at(tab, cell_at(6, 8))
   expect score(tab) == "4 64 22"
+}
+
+test "a tab with an unsaved turn can't remove a beach that another has since played" {
+  set_time_limit(120s)
+  tab = open_muted("/?beach=2")
+  tab.store(:local, "logbook", first_logbook)
+  tab.press("h")
+  tab.visit("/?beach=1")
+  play_unsaved(tab, [cell_at(4, 5)])
+  other = open_muted("/?beach=2")
+  play_at(other, cell_at(5, 7))
+  listed = rows(tab)
+  remove_beach(tab, "Beach 2")
+  expect rows(tab) == listed and listed.has("Beach 2 ☆☆☆ 0 0 0 1 Remove")
+  expect tab.is_visible(not_removed) and score(tab) == "4 64 23"
+  expect score(other) == "2 14 23"
+  other.reload()
+  expect score(other) == "2 14 23"
 }
