@@ -98,3 +98,33 @@ test "a tab with an unsaved turn can't remove a beach that another has since pla
   other.reload()
   expect score(other) == "2 14 23"
 }
+
+test "with unsaved turns, a removal holds for every tab or else changes nothing and says so" {
+  set_time_limit(120s)
+  tab = open_muted("/?beach=1")
+  tab.store(:local, "logbook", any_first_save())
+  tab.store(:local, "hints.1", "1")
+  tab.store(:local, "hints.2", "1")
+  play_unsaved(tab, [cell_at(4, 5)])
+
+  // This tab knows of a turn on beach 1, and only of a hint on beach 2.
+  title = "Beach {each(1, 2)}"
+  played_elsewhere = each(0, 1, 2)
+  if played_elsewhere > 0 {
+    tab.store(:local, "logbook", with_turn_on(u32(played_elsewhere)))
+  }
+
+  other = open_muted("/?beach=3")
+  (here, there) = (rows(tab), rows(other))
+  remove_beach(tab, title)
+  other.reload()
+
+  // Only another tab's save can be in the way, and it isn't if there's no game to take out.
+  can_be_saved = played_elsewhere == 0 or (title == "Beach 2" and played_elsewhere == 1)
+  expect tab.is_visible(not_removed) != can_be_saved
+  for (either, before) in [(tab, here), (other, there)] {
+    expect rows(either) == before.filter(row => not (can_be_saved and row.starts_with(title)))
+  }
+
+  expect score(tab) == if can_be_saved and title == "Beach 1" { "0 0 24" } else { "4 64 23" }
+}
