@@ -40,9 +40,20 @@ pub fn remove(beach: u32) -> Bool {
   claim if result { removals.note(beach) returned true }
 
   look_for_damage()
+  was_noted = removals.is_noted(beach)
+  if not removals.note(beach) { return false }
+  is_gone = if @records.has(:beach(beach)) { drop_entry(beach) } else { not has_unseen_entry(beach) }
 
-  // The note hides only a beach with no entry, so it does no harm if the entry then has to stay.
-  removals.note(beach) and (not @records.has(:beach(beach)) or drop_entry(beach))
+  // A note that stayed would hide the beach in any tab that knows only of its hints.
+  if not is_gone and not was_noted { removals.withdraw(beach) }
+  is_gone
+}
+
+// A tab with unsaved turns hasn't taken in the games that others have saved since.
+fn has_unseen_entry(beach: u32) -> Bool {
+  if not @has_unsaved_turns and not @saved.has_failed { return false }
+  newest = Storage.get(:local, logbook_key) else return false
+  rescue.salvage(newest).logbook.has(:beach(beach))
 }
 
 pub fn drop_entry(beach: u32) -> Bool {

@@ -107,6 +107,9 @@ test "with unsaved turns, a removal holds for every tab or else changes nothing 
   tab.store(:local, "hints.2", "1")
   play_unsaved(tab, [cell_at(4, 5)])
 
+  // In a lower window, a damaged save's two notices would have to be dismissed to reach the list.
+  tab.resize(1280, 1200)
+
   // This tab knows of a turn on beach 1, and only of a hint on beach 2.
   title = "Beach {each(1, 2)}"
   played_elsewhere = each(0, 1, 2)
@@ -127,4 +130,20 @@ test "with unsaved turns, a removal holds for every tab or else changes nothing 
   }
 
   expect score(tab) == if can_be_saved and title == "Beach 1" { "0 0 24" } else { "4 64 23" }
+}
+
+test "a removal that's refused doesn't take back an earlier one" {
+  set_time_limit(120s)
+  tab = open_muted("/?beach=1")
+  tab.press("h")
+  expect rows(tab).size == 1
+  remove_beach(tab, "Beach 1")
+  tab.click("Close")
+  play_unsaved(tab, [cell_at(4, 5)])
+  tab.store(:local, "logbook", first_logbook)
+  expect rows(tab).size == 1
+  remove_beach(tab, "Beach 1")
+  expect tab.is_visible(not_removed)
+  tab.reload()
+  expect rows(tab) == ["January 8, 2027 ★☆☆ 7 1,453 24 0 Remove"]
 }
