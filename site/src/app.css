@@ -35,6 +35,11 @@ h2 { margin: 0; font-size: 1.45rem }
   :global(body:not(:has(.levels)) .toasts:has([data-kind=warning])) { --toasts-inset: 3.4rem 1rem auto auto }
 }
 
+/* Stet's own warning that a save failed is at the bottom too, and would cover a notice there. */
+@media (width < 70rem) {
+  :global(.levels:has(#notices [role=alert]) .toasts) { --toasts-inset: auto 1rem 5.5rem auto }
+}
+
 /* The beach moves beside the rest, and is as large as the window's height allows. */
 @media (min-width: 52rem) {
   main {

@@ -1,5 +1,5 @@
 import json
-import test_tabs { BrowserTab }
+import test_tabs { BrowserTab, css, role }
 import ../helpers { cell_at, first_logbook, open_muted, play_at, remove_beach, rows, score }
 import ../rules/game { Play }
 import ../rules/logbook { Logbook, Visit }
@@ -146,4 +146,20 @@ test "a removal that's refused doesn't take back an earlier one" {
   expect tab.is_visible(not_removed)
   tab.reload()
   expect rows(tab) == ["January 8, 2027 ★☆☆ 7 1,453 24 0 Remove"]
+}
+
+test "the warning about unsaved turns doesn't cover the notice of a refused removal" {
+  set_time_limit(120s)
+  tab = open_muted("/?beach=1")
+  play_unsaved(tab, [cell_at(4, 5)])
+  tab.store(:local, "logbook", first_logbook)
+  expect rows(tab).size == 1
+  remove_beach(tab, "Beach 1")
+  expect tab.is_visible(not_removed) and tab.is_visible(unsaved)
+  for (width, height) in [
+    (1280, 800), (1120, 800), (1000, 800), (800, 390), (390, 800), (320, 568),
+  ] {
+    tab.resize(width, height)
+    expect not tab.bounding_box(css(".toast")).overlaps(tab.bounding_box(role(:alert)))
+  }
 }
