@@ -42,7 +42,11 @@ pub fn remove(beach: u32) -> Bool {
   look_for_damage()
   was_noted = removals.is_noted(beach)
   if not removals.note(beach) { return false }
-  is_gone = if @records.has(:beach(beach)) { drop_entry(beach) } else { not has_unseen_entry(beach) }
+  is_gone = if @records.has(:beach(beach)) {
+    drop_entry(beach)
+  } else {
+    not has_unseen_entry(beach)
+  }
 
   // A note that stayed would hide the beach in any tab that knows only of its hints.
   if not is_gone and not was_noted { removals.withdraw(beach) }
