@@ -50,9 +50,7 @@ test "a game survives a reload, and two tabs take turns at it" {
 }
 
 test "a damaged save, or an address that names no level, gives a fresh beach" {
-  tab = open_muted(each("/", "/?puzzle=9", "/?beach=-1", "/?beach=crab"))
-  tab.store(:local, "logbook", "[not a logbook")
-  tab.reload()
+  tab = open_muted(each("/", "/?puzzle=9", "/?beach=-1", "/?beach=crab"), saved: "[not a logbook")
   expect score(tab) == "0 0 24"
 }
 

@@ -1,5 +1,5 @@
 import json
-import test_tabs { BoundingBox, BrowserTab, css, open_blank_tab, open_tab }
+import test_tabs { BoundingBox, BrowserTab, css, open_blank_tab, open_tab, wait }
 import ./board/geometry { center }
 import ./rules/game { Game }
 import ./rules/grid { Cell }
@@ -9,19 +9,51 @@ import ./rules/logbook { Logbook }
 // This is just as the first published version saved it: beach 20270108, and then puzzle 3.
 pub const first_logbook: Str = embed "state/golden/first_logbook.json"
 
-// Sound would move a test from the simulated browser to Chromium, which is much slower.
-pub fn open_muted(address: Str, browser: Str = "tab") -> BrowserTab {
-  tab = open_tab(address, browser: browser)
+// A save that has just this game in it.
+pub fn save_of(level: Level, game: Game) -> Text {
+  var logbook = Logbook {}
+  logbook.record(level, game)
+  json.encode(logbook)
+}
+
+pub data Screen { width: Int, height: Int, is_touch: Bool = false }
+
+pub const phone = Screen { width: 390, height: 800, is_touch: true }
+
+// Opens the page, on a `saved` logbook if there's one. The screen is otherwise 1280 by 800, with a
+// mouse. Sound would move a test from the simulated browser to Chromium, which is much slower.
+pub fn open_muted(
+  address: Str,
+  saved: Str? = none,
+  screen: Screen? = none,
+  browser: Str = "tab",
+) -> BrowserTab {
+  tab = open_blank_tab(browser: browser)
+  if screen is some(device) {
+    if device.is_touch { tab.add_touch_screen() }
+    tab.resize(device.width, device.height)
+  }
+
   tab.store(:local, "muted", "true")
+  if saved is some(text) { tab.store(:local, "logbook", text) }
+  tab.visit(address)
   tab
 }
 
-pub fn open_phone(address: Str) -> BrowserTab {
-  tab = open_blank_tab()
-  tab.add_touch_screen()
-  tab.resize(390, 800)
-  tab.store(:local, "muted", "true")
-  tab.visit(address)
+// The show of beach 1's first chain is then within 200 ms of its end.
+pub const nearly_over = 4500ms
+
+// Plays beach 1's first chain, and lets its show run for a `time`.
+pub fn open_in_show(
+  time: Duration = 0s,
+  mouse_on: Cell? = none,
+  has_sound: Bool = false,
+) -> BrowserTab {
+  tab = if has_sound { open_tab("/?beach=1") } else { open_muted("/?beach=1") }
+  click_cell(tab, cell_at(4, 5))
+  if mouse_on is some(cell) { point_at(tab, cell) }
+  wait(time)
+  expect tab.is_visible("Skip")
   tab
 }
 
@@ -36,19 +68,6 @@ pub fn touch_at(tab: BrowserTab, point: (F64, F64), slide: (F64, F64)? = none) {
   tab.finger_down(css(".page"), x, y)
   if slide is some((right, down)) { tab.finger_move(css(".page"), x + right, y + down) }
   tab.finger_up()
-}
-
-// Opens a game that has already been played this far.
-pub fn open_saved(level: Level, game: Game) -> BrowserTab {
-  tab = open_muted(match level {
-    :beach(number) => "/?beach={number}"
-    :puzzle(number) => "/?puzzle={number}"
-  })
-
-  var logbook = Logbook {}
-  logbook.record(level, game)
-  tab.store(:local, "logbook", json.encode(logbook))
-  tab
 }
 
 // Rows and cells are counted from 1, as a player would count them.
@@ -96,8 +115,7 @@ pub fn on_cell(tab: BrowserTab, cell: Int) -> Text {
 
 // The list of Beach 2, which is open, Beach 1 and the old save's January 8, 2027.
 pub fn open_three_beaches() -> BrowserTab {
-  tab = open_muted("/?beach=1")
-  tab.store(:local, "logbook", first_logbook)
+  tab = open_muted("/?beach=1", saved: first_logbook)
   play_at(tab, cell_at(4, 5))
   tab.visit("/?beach=2")
   play_at(tab, cell_at(5, 7))

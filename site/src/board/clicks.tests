@@ -2,7 +2,8 @@ import json
 import random
 import test_tabs { BrowserTab, css, wait }
 import ../helpers {
-  aimed_cell, click_cell, middle, on_cell, open_muted, open_phone, score, touch_at,
+  aimed_cell, click_cell, middle, nearly_over, on_cell, open_in_show, open_muted, phone, score,
+  touch_at,
 }
 import ../rules/game { Play }
 import ../rules/grid { cells }
@@ -46,16 +47,10 @@ fn tap(tab: BrowserTab, times: Int = 1, pause: Duration = 0s) {
   }
 }
 
-// The show of beach 1's first chain is then within 200 ms of its end.
-const nearly_over = 4500ms
-
 test "no click or tap that begins during a show spends a turn, and a separate one then does" {
   set_time_limit(120s)
   gesture = Gesture.all[each(0..Gesture.all.size)]
-  tab = open_muted("/?beach=1")
-  click_cell(tab, 26)
-  wait(each(100ms, nearly_over))
-  expect tab.is_visible("Skip")
+  tab = open_in_show(time: each(100ms, nearly_over))
   make(tab, gesture)
   expect not tab.is_visible("Skip") and score(tab) == "4 64 23" and on_cell(tab, 44) == "Open sand"
   wait(1s)
@@ -63,10 +58,9 @@ test "no click or tap that begins during a show spends a turn, and a separate on
   expect score(tab) == "4 64 22"
 }
 
-test "that show does end by itself in a pause" {
-  tab = open_muted("/?beach=1")
-  click_cell(tab, 26)
-  wait(nearly_over + 200ms)
+test "a show that's nearly over does end by itself in a pause" {
+  tab = open_in_show(time: nearly_over)
+  wait(200ms)
   expect not tab.is_visible("Skip")
 }
 
@@ -87,7 +81,7 @@ test "with no show running, a double or triple tap plays once and lets its show 
 }
 
 test "a tap that slides onto a cell, from the sand's edge or from another cell, only looks" {
-  tab = open_phone("/?beach=1")
+  tab = open_muted("/?beach=1", screen: phone)
   touch_at(tab, (53.0, 535.0), slide: (0.0, -6.0))
   expect not tab.is_visible("Skip") and score(tab) == "0 0 24"
   touch_at(tab, (235.0, 293.0), slide: (14.0, 0.0))
@@ -105,7 +99,7 @@ fn saved_plays(tab: BrowserTab) -> List<Play> {
 
 test "wherever a finger lands and slides, it plays only on the cell that was lit as it came down" {
   set_time_limit(120s)
-  tab = open_phone("/?beach=1")
+  tab = open_muted("/?beach=1", screen: phone)
   tab.set_reduced_motion(true)
   var rng = random.new(each(1, 2, 3))
   for _ in 0..30 {
@@ -128,7 +122,7 @@ test "wherever a finger lands and slides, it plays only on the cell that was lit
 }
 
 test "a finger that comes down during a show spends nothing by sliding onto a cell or onto Hint" {
-  tab = open_phone("/?beach=1")
+  tab = open_muted("/?beach=1", screen: phone)
   for _ in 0..2 { tab.tap(css("#cell-26")) }
   tab.tap(css("#cell-45"))
   wait(nearly_over)

@@ -1,5 +1,5 @@
 import test_tabs { css, wait }
-import ../helpers { click_cell, open_muted, open_saved }
+import ../helpers { click_cell, open_muted, save_of }
 import ../rules/outlook { played_for }
 
 test "a line stands just below its shell, unless someone's at home there" {
@@ -25,7 +25,7 @@ test "on the page, the plank keeps off a crab who lives below the shell" with te
 }
 
 test "with no clear stretch, whoever is under the plank is drawn over it" with test_tabs {
-  tab = open_saved(:beach(309), played_for(14, :beach(309), 309))
+  tab = open_muted("/?beach=309", saved: save_of(:beach(309), played_for(14, :beach(309), 309)))
   click_cell(tab, 22)
   wait(600ms)
   plank = tab.bounding_box(css(".plank"))

@@ -1,5 +1,5 @@
 import test_tabs { BrowserTab, css, open_blank_tab, open_tab }
-import ../helpers { cell_at, marks, open_muted, open_saved, play_at, point_at, score }
+import ../helpers { cell_at, marks, open_muted, play_at, point_at, save_of, score }
 import ../rules/grid
 import ../rules/outlook { played_for }
 
@@ -165,7 +165,7 @@ test "the arrows are numbered as the moves are listed, each beside the crab that
 }
 
 test "arrows that cross the same cell are drawn apart there" {
-  tab = open_saved(:beach(17), played_for(14, :beach(17), 1))
+  tab = open_muted("/?beach=17", saved: save_of(:beach(17), played_for(14, :beach(17), 1)))
   tab.click(css(".piece:nth-child(4)"))
   point_at(tab, 20)
   var corners = List<Text>()

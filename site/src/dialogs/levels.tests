@@ -67,8 +67,7 @@ test "records and a solved puzzle stand after an undo, and the latest beach is l
 }
 
 test "the old save is listed with its star and no hints, and a beach with only a hint comes last" {
-  tab = open_muted("/?beach=1")
-  tab.store(:local, "logbook", first_logbook)
+  tab = open_muted("/?beach=1", saved: first_logbook)
   tab.press("h")
   tab.click("Beaches and puzzles")
   expect tab.texts(css("th"))
@@ -79,8 +78,7 @@ test "the old save is listed with its star and no hints, and a beach with only a
 }
 
 test "the list's last column keeps off its own edge, and the dialog's" {
-  tab = open_muted("/?beach=1")
-  tab.store(:local, "logbook", first_logbook)
+  tab = open_muted("/?beach=1", saved: first_logbook)
   width = each(360, 700, 800, 1280)
   tab.resize(width, 900)
   tab.click("Beaches and puzzles")

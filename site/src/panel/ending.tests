@@ -1,5 +1,5 @@
 import test_tabs { css }
-import ../helpers { cell_at, first_logbook, marks, open_muted, open_saved, pieces, play_at, score }
+import ../helpers { cell_at, first_logbook, marks, open_muted, pieces, play_at, save_of, score }
 import ../rules/day
 import ../rules/game { Play }
 import ../rules/grid { cells }
@@ -102,7 +102,8 @@ test "chains of 6, 8 and 10 each earn a star, and those just short of them don't
     (6, 9, 2, "The talk of the tide pools"),
     (2, 10, 3, "A shuffle for the ages"),
   )
-  tab = open_saved(:beach(u32(number)), play_greedily(u32(number)))
+  saved = save_of(:beach(u32(number)), play_greedily(u32(number)))
+  tab = open_muted("/?beach={number}", saved: saved)
   goals: List<Text> = ["Chain of 6", "Chain of 8", "Chain of 10"]
   expect tab.texts(css(".longest")) == ["{longest}"] and tab.texts(css(".ending h3")) == [heading]
   expect tab.texts(css(".goals .met")) == goals[..won].map(goal => "{goal} , done")
@@ -112,7 +113,7 @@ test "chains of 6, 8 and 10 each earn a star, and those just short of them don't
 }
 
 test "a finished day can be played again with the same pieces, or left for a new beach" {
-  tab = open_saved(:beach(1), play_greedily(1))
+  tab = open_muted("/?beach=1", saved: save_of(:beach(1), play_greedily(1)))
   tab.click("Try a new beach")
   expect score(tab) == "0 0 24" and tab.address() != "/?beach=1"
   tab.back()
@@ -123,16 +124,14 @@ test "a finished day can be played again with the same pieces, or left for a new
 
 test "the last puzzle leads to today's beach" {
   plays = [Play { card: 0, cell: 20 }, Play { card: 0, cell: 28 }, Play { card: 0, cell: 49 }]
-  tab = open_saved(:puzzle(8), Level.puzzle(8).replay(plays))
+  tab = open_muted("/?puzzle=8", saved: save_of(:puzzle(8), Level.puzzle(8).replay(plays)))
   expect tab.is_visible("One shell gave 11 crabs a bigger home.")
   tab.click("Go to today's beach")
   expect tab.address() == "/?beach=20270301"
 }
 
 test "a result says how many hints were used, even one that was ignored, and only if any were" {
-  tab = open_muted("/?beach=20270108")
-  tab.store(:local, "logbook", first_logbook)
-  tab.reload()
+  tab = open_muted("/?beach=20270108", saved: first_logbook)
   expect score(tab) == "7 1,453 0" and tab.count(css(".toast")) == 0
   tab.click("Copy result")
   expect (tab.copied() else "").starts_with("🦀 ★☆☆ A chain of 7, and 1,453 joy. Can you beat it? ")

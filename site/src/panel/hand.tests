@@ -1,13 +1,21 @@
-import json
 import random
 import test_tabs { BrowserTab, css, wait }
-import ../helpers { first_logbook, middle, open_muted, open_phone, score, touch_at }
+import ../helpers { Screen, first_logbook, middle, open_muted, phone, save_of, score, touch_at }
 import ../rules/day
 import ../rules/game { Game, Play }
 import ../rules/grid { cells }
-import ../rules/logbook { Logbook }
 
 with test_tabs
+
+const small_phone = Screen { width: 320, height: 568, is_touch: true }
+const tiny_phone = Screen { width: 300, height: 560, is_touch: true }
+const sideways = Screen { width: 800, height: 390, is_touch: true }
+const narrow_window = Screen { width: 700, height: 800 }
+const low_window = Screen { width: 1280, height: 500 }
+
+fn any_screen() -> Screen {
+  each(phone, small_phone, tiny_phone, sideways, narrow_window, low_window)
+}
 
 // Presses whatever is at this point of the window.
 fn press_at(tab: BrowserTab, point: (F64, F64), is_finger: Bool) {
@@ -27,9 +35,8 @@ fn scroll_down(tab: BrowserTab, over: Str, distance: F64) {
 test "three presses at one point of a page that's scrolled to the bottom undo three turns" {
   set_time_limit(120s)
   (is_finger, pause) = each((true, 400ms), (false, 600ms))
-  tab = if is_finger { open_phone("/?beach=20270108") } else { open_muted("/?beach=20270108") }
-  if not is_finger { tab.resize(700, 800) }
-  tab.store(:local, "logbook", first_logbook)
+  screen = if is_finger { phone } else { narrow_window }
+  tab = open_muted("/?beach=20270108", saved: first_logbook, screen: screen)
   for _ in 0..2 { tab.press("u") }
   expect score(tab) == "7 1,327 2"
   scroll_down(tab, "Undo", 2000.0)
@@ -41,23 +48,6 @@ test "three presses at one point of a page that's scrolled to the bottom undo th
   }
 
   expect score(tab) == "6 1,054 5"
-}
-
-table Screen    | width: Int | height: Int | is_touch: Bool {
-  phone         | 390        | 800         | true
-  small_phone   | 320        | 568         | true
-  tiny_phone    | 300        | 560         | true
-  sideways      | 800        | 390         | true
-  narrow_window | 700        | 800         | false
-  low_window    | 1280       | 500         | false
-}
-
-fn open_on(screen: Screen, address: Str, saved: Str) -> BrowserTab {
-  tab = if screen.is_touch { open_phone(address) } else { open_muted(address) }
-  tab.resize(screen.width, screen.height)
-  tab.set_frame_rate(10)
-  tab.store(:local, "logbook", saved)
-  tab
 }
 
 // This day's title is one of the longest.
@@ -80,16 +70,16 @@ fn uneven_day(seed: Int) -> List<Game> {
 
 test "on any screen, however it's scrolled, Undo stays put through a whole day and spends nothing" {
   set_time_limit(120s)
-  screen = Screen.all[each(0..Screen.all.size)]
+  screen = any_screen()
   games = uneven_day(screen.width)
-  var logbook = Logbook {}
-  logbook.record(:beach(september_28), games[games.size - 1])
-  tab = open_on(screen, "/?beach={september_28}", json.encode(logbook))
+  saved = save_of(:beach(september_28), games[games.size - 1])
+  tab = open_muted("/?beach={september_28}", saved: saved, screen: screen)
+  tab.set_frame_rate(10)
   var button = tab.bounding_box("Undo")
   for turns, game in reverse games[..games.size - 1] {
     // Now and then the player scrolls on, as far as leaves Undo in sight.
     if turns % 3 == 1 {
-      top = if screen == :sideways { tab.bounding_box(css(".panel")).y } else { 0.0 }
+      top = if screen == sideways { tab.bounding_box(css(".panel")).y } else { 0.0 }
       scroll_down(tab, "Undo", button.y - top)
       button = tab.bounding_box("Undo")
     }
@@ -113,8 +103,9 @@ test "on any screen, however it's scrolled, Undo stays put through a whole day a
 
 test "on any screen, nothing that plays or gives a hint takes the place of a result's Undo" {
   set_time_limit(120s)
-  screen = Screen.all[each(0..Screen.all.size)]
-  tab = open_on(screen, each("/?beach=20270108", "/?puzzle=3"), first_logbook)
+  screen = any_screen()
+  tab = open_muted(each("/?beach=20270108", "/?puzzle=3"), saved: first_logbook, screen: screen)
+  tab.set_frame_rate(10)
   scroll_down(tab, css(".ending h3"), 2000.0)
   button = tab.bounding_box("Undo the last turn")
   press_at(tab, middle(button), screen.is_touch)

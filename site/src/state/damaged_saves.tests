@@ -1,4 +1,4 @@
-import test_tabs { BrowserTab, css, open_blank_tab, wait }
+import test_tabs { BrowserTab, css, wait }
 import ../helpers { first_logbook, open_muted, play_at, score }
 
 with test_tabs
@@ -11,19 +11,11 @@ const ninth_puzzle = `{"level":{"puzzle":9},"plays":[],"best_chain":3,"best_joy"
 // The old save, with the ninth puzzle between its two entries.
 const with_ninth_puzzle: Text = first_logbook.replace("1453},", "1453},{ninth_puzzle},")
 
-fn open_on(saved: Str?, address: Str, browser: Str = "tab") -> BrowserTab {
-  tab = open_blank_tab(browser: browser)
-  tab.store(:local, "muted", "true")
-  tab.store(:local, "logbook", saved)
-  tab.visit(address)
-  tab
-}
-
 // Only those that are in a live region count, since a screen reader has to hear them.
 fn notices(tab: BrowserTab) -> List<Text> { tab.texts(css("[aria-live] .toast > span")) }
 
 test "an entry from a later version is set aside, and the games around it still open" {
-  tab = open_on(with_ninth_puzzle, "/?beach=20270108")
+  tab = open_muted("/?beach=20270108", saved: with_ninth_puzzle)
   expect score(tab) == "7 1,453 0" and notices(tab) == [one_set_aside]
   tab.reload()
   expect notices(tab) == [one_set_aside]
@@ -33,7 +25,7 @@ test "an entry from a later version is set aside, and the games around it still 
 
 test "the next save carries the readable games, keeps the old text, and ends the notice" {
   set_time_limit(120s)
-  tab = open_on(with_ninth_puzzle, "/?beach=1")
+  tab = open_muted("/?beach=1", saved: with_ninth_puzzle)
   play_at(tab, 26)
   tab.reload()
   expect score(tab) == "4 64 23" and notices(tab).is_empty()
@@ -48,7 +40,7 @@ test "an entry with one part that can't be read counts as never played" {
   set_time_limit(120s)
   off_the_beach = `{"level":{"beach":5},"plays":[{"card":0,"cell":52}],"best_chain":3,"best_joy":9}`
   saved = with_ninth_puzzle.replace(`"visits":[`, `"visits":[` + off_the_beach + ",")
-  tab = open_on(saved, "/?beach=5")
+  tab = open_muted("/?beach=5", saved: saved)
   expect score(tab) == "0 0 24"
   expect notices(tab) == ["2 saved games couldn't be read, and have been set aside."]
   tab.click("Beaches and puzzles")
@@ -57,7 +49,7 @@ test "an entry with one part that can't be read counts as never played" {
 
 test "text that isn't a list of entries is set aside whole, and play goes on" {
   saved = each("[not a logbook", "", `{"games":[]}`, `{"visits":7}`, first_logbook[..200])
-  tab = open_on(saved, "/?beach=1")
+  tab = open_muted("/?beach=1", saved: saved)
   expect score(tab) == "0 0 24" and notices(tab) == [all_set_aside]
   play_at(tab, 26)
   expect score(tab) == "4 64 23"
@@ -69,7 +61,7 @@ test "text that isn't a list of entries is set aside whole, and play goes on" {
 test "there's no notice for a save that can be read, even if a play in it isn't allowed" {
   on_a_rock = `{"visits":[{"level":{"beach":1},"plays":[{"card":0,"cell":36}]}]}`
   saves: List<Text?> = [none, first_logbook, on_a_rock, `{"visits":[]}`]
-  tab = open_on(saves[each(0..saves.size)], "/?beach=1")
+  tab = open_muted("/?beach=1", saved: saves[each(0..saves.size)])
   expect score(tab) == "0 0 24" and notices(tab).is_empty()
   play_at(tab, 26)
   expect tab.stored(:local, "logbook.unread") is none
@@ -117,8 +109,8 @@ test "whichever entries are damaged, the page goes on as if they alone had never
 
   (saved, lost) = (logbook_of(entries), entries.size - sound_entries.size)
   older = logbook_of([entry(7, none), entry(8, if was_damaged_before { :no_level } else { none })])
-  tab = open_on(if arrival == :at_opening { saved } else { older }, "/?beach=1")
-  twin = open_on(logbook_of(sound_entries), "/?beach=1", browser: "twin")
+  tab = open_muted("/?beach=1", saved: if arrival == :at_opening { saved } else { older })
+  twin = open_muted("/?beach=1", saved: logbook_of(sound_entries), browser: "twin")
   if arrival == :at_opening {
     expect notices(tab) == match lost {
       0 => []
@@ -138,7 +130,7 @@ test "whichever entries are damaged, the page goes on as if they alone had never
 }
 
 test "nothing is saved over a damaged save until there's room to keep it" {
-  tab = open_on(with_ninth_puzzle, "/?beach=1")
+  tab = open_muted("/?beach=1", saved: with_ninth_puzzle)
   tab.set_storage_full(true)
   for cell in [26, 44] { play_at(tab, cell) }
   expect score(tab) == "4 64 22" and tab.stored(:local, "logbook") == with_ninth_puzzle
@@ -153,7 +145,7 @@ test "nothing is saved over a damaged save until there's room to keep it" {
 }
 
 test "the notice stays up until a turn is saved, and covers no control on a phone" {
-  tab = open_on(with_ninth_puzzle, "/?beach=1")
+  tab = open_muted("/?beach=1", saved: with_ninth_puzzle)
   tab.resize(360, 640)
   wait(1m)
   notice = tab.bounding_box(css(".toast"))
@@ -164,7 +156,7 @@ test "the notice stays up until a turn is saved, and covers no control on a phon
 }
 
 test "each new damage is set aside, and costs none of the texts that were kept before" {
-  tab = open_on("first", "/?beach=1")
+  tab = open_muted("/?beach=1", saved: "first")
   for text in ["second", "third", "third"] {
     play_at(tab, 26)
     tab.store(:local, "logbook", text)
@@ -179,7 +171,7 @@ test "each new damage is set aside, and costs none of the texts that were kept b
 }
 
 test "two tabs that opened on a damaged save take turns, and both drop the notice" {
-  tab = open_on(with_ninth_puzzle, "/?beach=1")
+  tab = open_muted("/?beach=1", saved: with_ninth_puzzle)
   other = open_muted("/?beach=1")
   expect notices(other) == [one_set_aside]
   play_at(tab, 26)
@@ -191,7 +183,7 @@ test "two tabs that opened on a damaged save take turns, and both drop the notic
 }
 
 test "a readable game that a damaged save brings to an open tab is carried into the next save" {
-  tab = open_on(logbook_of([entry(2, none)]), "/?beach=1")
+  tab = open_muted("/?beach=1", saved: logbook_of([entry(2, none)]))
   tab.store(:local, "logbook", with_ninth_puzzle, is_heard: each(true, false))
   play_at(tab, 26)
   tab.visit("/?beach=20270108")

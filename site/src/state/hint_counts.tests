@@ -1,6 +1,6 @@
 import random
 import test_tabs
-import ../helpers { first_logbook, open_muted, play_at, score }
+import ../helpers { first_logbook, open_muted, play_at }
 import ./hints { hint_shown, refusals }
 
 with test_tabs
@@ -30,9 +30,8 @@ test "a count that can't be read gives no hint back, and costs other beaches non
 }
 
 test "a hint leaves even a damaged logbook as it is, and losing the logbook gives none back" {
-  tab = open_muted("/?beach=1")
   saved = each(first_logbook, "[not a logbook")
-  tab.store(:local, "logbook", saved)
+  tab = open_muted("/?beach=1", saved: saved)
   tab.press("h")
   expect tab.stored(:local, "logbook") == saved
   tab.store(:local, "logbook", none)

@@ -1,6 +1,7 @@
 import test_tabs { BrowserTab, css, wait }
 import ../helpers {
-  cell_at, click_cell, first_logbook, held, marks, open_muted, pieces, play_at, point_at, score,
+  cell_at, first_logbook, held, marks, nearly_over, open_in_show, open_muted, pieces, play_at,
+  point_at, score,
 }
 import ../rules/grid { Cell }
 
@@ -109,8 +110,7 @@ test "a puzzle's hints aren't counted, and come again" {
 }
 
 test "with no chain in sight a hint costs nothing, and once the game is over H does nothing" {
-  tab = open_muted("/?beach=20270108")
-  tab.store(:local, "logbook", first_logbook)
+  tab = open_muted("/?beach=20270108", saved: first_logbook)
   finished = tab.screen()
   tab.press("h")
   expect tab.screen() == finished and score(tab) == "7 1,453 0"
@@ -160,10 +160,7 @@ test "the third hint's mark outlasts play on another level, and is still free to
 
 test "during a show, H and the button only skip it, however they're pressed" {
   set_time_limit(120s)
-  tab = open_muted("/?beach=1")
-  click_cell(tab, 26)
-  wait(4500ms)
-  expect tab.is_visible("Skip")
+  tab = open_in_show(time: nearly_over)
   match each("key", "click", "double click", "slow click", "held enter") {
     "key" => tab.press("h")
     "click" => tab.click("Hint (3)")

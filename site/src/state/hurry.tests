@@ -1,18 +1,9 @@
 import random
 import test_tabs { BrowserTab, wait }
-import ../helpers { cell_at, click_cell, on_cell, open_muted, point_at, score }
+import ../helpers { cell_at, nearly_over, on_cell, open_in_show, score }
 import ./hints { hint_shown }
 
 with test_tabs
-
-// The first chain is being shown, and the mouse rests on row 6, cell 8.
-fn open_in_show() -> BrowserTab {
-  tab = open_muted("/?beach=1")
-  click_cell(tab, cell_at(4, 5))
-  point_at(tab, cell_at(6, 8))
-  expect tab.is_visible("Skip")
-  tab
-}
 
 fn expect_only_skipped(tab: BrowserTab) {
   expect not tab.is_visible("Skip") and score(tab) == "4 64 23"
@@ -20,7 +11,7 @@ fn expect_only_skipped(tab: BrowserTab) {
 }
 
 test "quick presses of Enter or Space only skip a show, and one a second later plays" {
-  tab = open_in_show()
+  tab = open_in_show(mouse_on: cell_at(6, 8))
   key = each("enter", "space")
   for _ in 0..each(2, 6) {
     tab.press(key)
@@ -34,13 +25,13 @@ test "quick presses of Enter or Space only skip a show, and one a second later p
 }
 
 test "Enter, Left and Enter skip a show and play, with no pause" {
-  tab = open_in_show()
+  tab = open_in_show(mouse_on: cell_at(6, 8))
   for key in ["enter", "left", "enter"] { tab.press(key) }
   expect score(tab) == "4 64 22" and on_cell(tab, cell_at(6, 7)) == "Lane"
 }
 
 test "two quick presses of H, or taps on Hint, only skip a show, and a later one gives a hint" {
-  tab = open_in_show()
+  tab = open_in_show(mouse_on: cell_at(6, 8))
   is_key = each(true, false)
   for pause in [if is_key { 120ms } else { 400ms }, 1s] {
     if is_key { tab.press("h") } else { tab.tap("Hint (3)") }
@@ -76,7 +67,7 @@ test "however a show is skipped, repeats spend nothing until a longer pause or a
   way = Way.all[each(0..Way.all.size)]
   other_key = each("", "x", "shift")
   var rng = random.new(10 * Int(way) + other_key.size)
-  tab = open_in_show()
+  tab = open_in_show(mouse_on: cell_at(6, 8))
   if way.is_on_hint { tab.focus("Hint (3)") }
   press(tab, way)
   for pause in [rng.below(500), 500, 0, rng.below(500), rng.below(500)] {
@@ -94,11 +85,11 @@ test "a key that skips a show spends nothing as it comes up, or if it's then pre
   set_time_limit(120s)
   way = Way.all[each(0..Way.all.size)]
   key = way.key else return
-  tab = open_in_show()
+  tab = open_in_show(mouse_on: cell_at(6, 8))
   if way.is_on_hint { tab.focus("Hint (3)") }
 
   // The key is held for longer than the show has left, and repeats after a long delay.
-  wait(4500ms)
+  wait(nearly_over)
   expect tab.is_visible("Skip")
   tab.key_down(key)
   wait(700ms)

@@ -1,17 +1,10 @@
-import test_tabs { BrowserTab, css, open_tab, wait }
-import ../helpers { click_cell, on_cell, open_muted, red_dots, score }
+import test_tabs { css, open_tab, wait }
+import ../helpers { cell_at, click_cell, on_cell, open_in_show, open_muted, red_dots, score }
 
 with test_tabs
 
-fn start_chain() -> BrowserTab {
-  tab = open_tab("/?beach=1")
-  click_cell(tab, 26)
-  wait(600ms)
-  tab
-}
-
 test "the crabs line up by size, move one at a time, and are then counted" {
-  tab = start_chain()
+  tab = open_in_show(time: 600ms, has_sound: true)
   expect tab.is_visible("2 crabs line up for size 5.") and score(tab) == "0 0 24"
   expect tab.texts(css(".crab.out")) == ["4", "2"]
   expect tab.attribute(css(".crab.out", text: "4"), "transform") == "translate(421.0 392.0)"
@@ -45,16 +38,14 @@ test "a long line is drawn with the biggest on the left, and its winner's dots a
 }
 
 test "the next piece isn't previewed until the crabs have settled" {
-  tab = open_muted("/?beach=1")
-  click_cell(tab, 26)
-  tab.hover(css("#cell-44"))
-  expect tab.is_visible("Skip") and tab.count(css(".ghost-piece")) == 0
+  tab = open_in_show(mouse_on: cell_at(6, 8))
+  expect tab.count(css(".ghost-piece")) == 0
   wait(6s)
   expect tab.count(css(".ghost-piece")) == 1
 }
 
 test "Skip, or a click on the beach, ends the show without playing a piece" {
-  tab = start_chain()
+  tab = open_in_show(time: 600ms, has_sound: true)
   if each(true, false) { tab.click("Skip") } else { click_cell(tab, 44) }
   expect score(tab) == "4 64 23" and on_cell(tab, 44) == "Open sand"
   expect tab.count(css(".crab.out")) == 0
@@ -69,9 +60,7 @@ test "a double click plays once, and doesn't skip the show" {
 }
 
 test "a double click during a show only skips it, and a separate click then plays" {
-  tab = open_muted("/?beach=1")
-  click_cell(tab, 26)
-  wait(600ms)
+  tab = open_in_show(time: 600ms)
   tab.double_click(css("#cell-44"))
   expect not tab.is_visible("Skip") and score(tab) == "4 64 23" and on_cell(tab, 44) == "Open sand"
   click_cell(tab, 44)
@@ -80,7 +69,7 @@ test "a double click during a show only skips it, and a separate click then play
 
 test "an undo in the middle of a chain, here or in another tab, sends everyone home" {
   other = open_tab("/?beach=1")
-  tab = start_chain()
+  tab = open_in_show(time: 600ms, has_sound: true)
   each(tab, other).click("Undo")
   expect tab.count(css(".crab")) == 9 and tab.count(css(".crab.out")) == 0
   wait(5s)
@@ -88,7 +77,7 @@ test "an undo in the middle of a chain, here or in another tab, sends everyone h
 }
 
 test "a reload in the middle of a chain keeps all of it" {
-  tab = start_chain()
+  tab = open_in_show(time: 600ms, has_sound: true)
   tab.reload()
   expect score(tab) == "4 64 23"
 }

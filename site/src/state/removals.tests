@@ -2,8 +2,8 @@ import json
 import random
 import test_tabs { BrowserTab, css }
 import ../helpers {
-  cell_at, click_cell, first_logbook, held, open_muted, open_three_beaches, pieces, play_at,
-  no_beaches, remove_beach, rows, score,
+  cell_at, click_cell, first_logbook, held, no_beaches, open_muted, open_three_beaches, pieces,
+  play_at, remove_beach, rows, score,
 }
 import ../rules/game { Play }
 import ../rules/logbook { Logbook, Visit }
@@ -18,12 +18,6 @@ const not_removed = "That beach couldn't be removed on this device."
 
 fn all_stored(tab: BrowserTab) -> List<(Text, Text?)> {
   tab.stored_keys(:local).map(key => (key, tab.stored(:local, key)))
-}
-
-fn open_old_save(address: Str) -> BrowserTab {
-  tab = open_muted(address)
-  tab.store(:local, "logbook", first_logbook)
-  tab
 }
 
 test "Cancel and Escape change nothing, and leave the list open" {
@@ -62,7 +56,7 @@ test "a beach that's removed by the keyboard goes alone, and starts from nothing
 
 test "the open beach goes back to its first turn, even if it's the last in the list" {
   set_time_limit(120s)
-  tab = open_old_save("/?beach=20270108")
+  tab = open_muted("/?beach=20270108", saved: first_logbook)
   expect score(tab) == "7 1,453 0" and tab.count(css(".ending")) == 1 and rows(tab) == [january_8]
   remove_beach(tab, "January 8, 2027")
   expect tab.is_visible(no_beaches) and tab.is_focused(css(".beaches"))
@@ -100,7 +94,7 @@ test "a beach that's removed in one tab goes in the other, whose next save doesn
 
 test "a removal that can't be saved removes nothing, then or with a later save" {
   set_time_limit(120s)
-  tab = open_old_save("/?beach=20270108")
+  tab = open_muted("/?beach=20270108", saved: first_logbook)
   tab.set_storage_full(true)
   tab.click("Beaches and puzzles")
   for _ in 0..2 { remove_beach(tab, "January 8, 2027") }
@@ -166,7 +160,7 @@ test "a tab that missed a removal neither lists the beach nor saves it back" {
 
 test "a removal loses no turn that the tab hadn't heard of, on that beach or another" {
   set_time_limit(120s)
-  tab = open_old_save("/?beach=2")
+  tab = open_muted("/?beach=2", saved: first_logbook)
   expect rows(tab) == [january_8]
   var newer = json.decode<Logbook>(first_logbook)
   is_same_beach = each(true, false)
@@ -191,7 +185,7 @@ test "a removal loses no turn that the tab hadn't heard of, on that beach or ano
 
 test "a removal is saved along with turns that couldn't be, unless another tab has saved since" {
   set_time_limit(120s)
-  tab = open_old_save("/?beach=1")
+  tab = open_muted("/?beach=1", saved: first_logbook)
   tab.set_storage_full(true)
   play_at(tab, 26)
   tab.set_storage_full(false)
@@ -208,8 +202,7 @@ test "a removal is saved along with turns that couldn't be, unless another tab h
 test "a removal from a damaged save keeps its text and its other games, or else does nothing" {
   set_time_limit(120s)
   damaged = first_logbook.replace("1453},", "1453},7,")
-  tab = open_muted("/?beach=1")
-  tab.store(:local, "logbook", damaged)
+  tab = open_muted("/?beach=1", saved: damaged)
   expect rows(tab) == [january_8]
 
   // This leaves Chromium room for the removal's key, but not for a copy of the damaged text.

@@ -1,7 +1,9 @@
 import json
 import random
 import test_tabs { BrowserTab, css, open_blank_tab }
-import ../helpers { click_cell, first_logbook, held, on_cell, open_muted, pieces, play_at, score }
+import ../helpers {
+  click_cell, first_logbook, held, on_cell, open_muted, pieces, play_at, save_of, score,
+}
 import ../rules/day
 import ../rules/grid { cells }
 import ../rules/logbook { Logbook, Visit }
@@ -94,9 +96,7 @@ test "two tabs that play, undo, reload and start over agree with a pile of games
 }
 
 test "games that were saved by the first version come back as they ended" {
-  tab = open_muted("/?beach=20270108")
-  tab.store(:local, "logbook", first_logbook)
-  tab.reload()
+  tab = open_muted("/?beach=20270108", saved: first_logbook)
   expect score(tab) == "7 1,453 0" and on_cell(tab, 31) == "Claude, size 12, squeeze 6"
   tab.visit("/?puzzle=3")
   expect score(tab) == "5 105 0" and tab.is_visible("Solved!")
@@ -122,9 +122,7 @@ fn day_after(played_cells: [Int]) -> Game {
 
 // Saves a game as another tab would, while this one was frozen and couldn't hear of it.
 fn save_unheard(tab: BrowserTab, game: Game) -> Text {
-  var logbook = Logbook {}
-  logbook.record(:beach(1), game)
-  text = json.encode(logbook)
+  text = save_of(:beach(1), game)
   tab.store(:local, "logbook", text, is_heard: false)
   text
 }

@@ -19,9 +19,7 @@ fn play_unsaved(tab: BrowserTab, cells: [Int]) {
 
 test "with a damaged save, another tab's turn leaves this tab's unsaved turns and its warning" {
   set_time_limit(120s)
-  tab = open_muted("/?beach=1")
-  tab.store(:local, "logbook", damaged)
-  tab.reload()
+  tab = open_muted("/?beach=1", saved: damaged)
   play_unsaved(tab, [cell_at(4, 5), cell_at(6, 8)])
   other = open_muted("/?puzzle=1")
   play_at(other, cell_at(3, 2))
@@ -46,8 +44,7 @@ fn any_first_save() -> Text? {
 
 test "whatever another tab saves, a tab keeps its unsaved turns, and saves nothing over that" {
   set_time_limit(120s)
-  tab = open_muted("/?beach=1")
-  tab.store(:local, "logbook", any_first_save())
+  tab = open_muted("/?beach=1", saved: any_first_save())
   play_unsaved(tab, [cell_at(4, 5), cell_at(6, 8)])
   newer = match each("this beach", "another beach", "all removed", "new damage", "all damaged") {
     "this beach" => with_turn_on(1)
@@ -73,8 +70,7 @@ test "whatever another tab saves, a tab keeps its unsaved turns, and saves nothi
 }
 
 test "unsaved turns outlast the logbook being cleared" {
-  tab = open_muted("/?beach=1")
-  tab.store(:local, "logbook", any_first_save())
+  tab = open_muted("/?beach=1", saved: any_first_save())
   play_unsaved(tab, [cell_at(4, 5)])
   tab.store(:local, "logbook", none, is_heard: each(true, false))
   play_at(tab, cell_at(6, 8))
@@ -83,8 +79,7 @@ test "unsaved turns outlast the logbook being cleared" {
 
 test "a tab with an unsaved turn can't remove a beach that another has since played" {
   set_time_limit(120s)
-  tab = open_muted("/?beach=2")
-  tab.store(:local, "logbook", first_logbook)
+  tab = open_muted("/?beach=2", saved: first_logbook)
   tab.press("h")
   tab.visit("/?beach=1")
   play_unsaved(tab, [cell_at(4, 5)])
@@ -101,8 +96,7 @@ test "a tab with an unsaved turn can't remove a beach that another has since pla
 
 test "with unsaved turns, a removal holds for every tab or else changes nothing and says so" {
   set_time_limit(120s)
-  tab = open_muted("/?beach=1")
-  tab.store(:local, "logbook", any_first_save())
+  tab = open_muted("/?beach=1", saved: any_first_save())
   tab.store(:local, "hints.1", "1")
   tab.store(:local, "hints.2", "1")
   play_unsaved(tab, [cell_at(4, 5)])
