@@ -1,5 +1,6 @@
 import test_tabs { css, open_blank_tab, wait }
 import ./helpers { held, on_cell, open_muted, pieces, play_at, score }
+import ./samples { not_a_logbook }
 
 with test_tabs
 
@@ -50,7 +51,7 @@ test "a game survives a reload, and two tabs take turns at it" {
 }
 
 test "a damaged save, or an address that names no level, gives a fresh beach" {
-  tab = open_muted(each("/", "/?puzzle=9", "/?beach=-1", "/?beach=crab"), saved: "[not a logbook")
+  tab = open_muted(each("/", "/?puzzle=9", "/?beach=-1", "/?beach=crab"), saved: not_a_logbook)
   expect score(tab) == "0 0 24"
 }
 

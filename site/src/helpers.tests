@@ -1,20 +1,8 @@
-import json
+// Ways to open the page, act on it and read it back, for all of its tests.
 import test_tabs { BoundingBox, BrowserTab, css, open_blank_tab, open_tab, wait }
 import ./board/geometry { center }
-import ./rules/game { Game }
 import ./rules/grid { Cell }
-import ./rules/level { Level }
-import ./rules/logbook { Logbook }
-
-// This is just as the first published version saved it: beach 20270108, and then puzzle 3.
-pub const first_logbook: Str = embed "state/golden/first_logbook.json"
-
-// A save that has just this game in it.
-pub fn save_of(level: Level, game: Game) -> Text {
-  var logbook = Logbook {}
-  logbook.record(level, game)
-  json.encode(logbook)
-}
+import ./samples { no_beaches, old_save }
 
 pub data Screen { width: Int, height: Int, is_touch: Bool = false }
 
@@ -103,6 +91,15 @@ pub fn pieces(tab: BrowserTab) -> Text { tab.texts(css(".piece span")).join(", "
 
 pub fn held(tab: BrowserTab) -> Text { tab.texts(css(".piece[aria-pressed=true] span")).join(", ") }
 
+// The piece that's held, and the cell that's marked.
+pub fn hint_shown(tab: BrowserTab) -> (Text, Cell)? {
+  [("Hint", cell)] = marks(tab, "hint-mark") else return none
+  (held(tab), cell)
+}
+
+// Only those that are in a live region count, since a screen reader has to hear them.
+pub fn notices(tab: BrowserTab) -> List<Text> { tab.texts(css("[aria-live] .toast > span")) }
+
 pub fn red_dots(tab: BrowserTab, home: Cell) -> Int {
   tab.count(css(".crab[transform='{center(home).translate()}'] .pip.filled"))
 }
@@ -115,15 +112,13 @@ pub fn on_cell(tab: BrowserTab, cell: Int) -> Text {
 
 // The list of Beach 2, which is open, Beach 1 and the old save's January 8, 2027.
 pub fn open_three_beaches() -> BrowserTab {
-  tab = open_muted("/?beach=1", saved: first_logbook)
+  tab = open_muted("/?beach=1", saved: old_save)
   play_at(tab, cell_at(4, 5))
   tab.visit("/?beach=2")
   play_at(tab, cell_at(5, 7))
   tab.click("Beaches and puzzles")
   tab
 }
-
-pub const no_beaches = "The beaches that you play will be listed here."
 
 // Opens the list, unless it's open.
 pub fn rows(tab: BrowserTab) -> List<Text> {

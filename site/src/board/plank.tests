@@ -1,6 +1,7 @@
 import test_tabs { css, wait }
-import ../helpers { click_cell, open_muted, save_of }
+import ../helpers { click_cell, open_muted }
 import ../rules/outlook { played_for }
+import ../samples { save_of }
 
 test "a line stands just below its shell, unless someone's at home there" {
   expect places_in_line(26, 2, [32, 35]) == [421.0, 499.0].map(x => Point { x, y: 392.0 })

@@ -1,7 +1,8 @@
 import test_tabs { BrowserTab, css, open_blank_tab, open_tab }
-import ../helpers { cell_at, marks, open_muted, play_at, point_at, save_of, score }
+import ../helpers { cell_at, marks, open_muted, play_at, point_at, score }
 import ../rules/grid
 import ../rules/outlook { played_for }
+import ../samples { save_of }
 
 with test_tabs
 

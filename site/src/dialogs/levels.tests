@@ -1,8 +1,7 @@
 import test_tabs { css, open_tab, wait }
 import time
-import ../helpers {
-  first_logbook, held, open_muted, open_three_beaches, play_at, remove_beach, score,
-}
+import ../helpers { held, open_muted, open_three_beaches, play_at, remove_beach, score }
+import ../samples { january_8, no_beaches, not_removed, old_save }
 
 with test_tabs
 
@@ -10,7 +9,7 @@ test "a puzzle is marked as solved only once its goal is met" {
   tab = open_tab("/?puzzle=2")
   play_at(tab, 22)
   tab.click("Beaches and puzzles")
-  expect tab.is_visible("The beaches that you play will be listed here.")
+  expect tab.is_visible(no_beaches)
   tab.click(css(".puzzle:first-child"))
   expect tab.address() == "/?puzzle=1" and tab.is_visible(level.puzzle(1).tip)
   play_at(tab, 16)
@@ -67,18 +66,17 @@ test "records and a solved puzzle stand after an undo, and the latest beach is l
 }
 
 test "the old save is listed with its star and no hints, and a beach with only a hint comes last" {
-  tab = open_muted("/?beach=1", saved: first_logbook)
+  tab = open_muted("/?beach=1", saved: old_save)
   tab.press("h")
   tab.click("Beaches and puzzles")
   expect tab.texts(css("th"))
     == ["Beach", "Stars", "Best chain", "Best joy", "Turns played", "Hints", "Remove"]
-  expect tab.texts(css("tbody tr"))
-    == ["January 8, 2027 ★☆☆ 7 1,453 24 0 Remove", "Beach 1 ☆☆☆ 0 0 0 1 Remove"]
+  expect tab.texts(css("tbody tr")) == [january_8, "Beach 1 ☆☆☆ 0 0 0 1 Remove"]
   expect tab.name_of(css(".stars", text: "★☆☆")) == "1 star"
 }
 
 test "the list's last column keeps off its own edge, and the dialog's" {
-  tab = open_muted("/?beach=1", saved: first_logbook)
+  tab = open_muted("/?beach=1", saved: old_save)
   width = each(360, 700, 800, 1280)
   tab.resize(width, 900)
   tab.click("Beaches and puzzles")
@@ -124,7 +122,7 @@ test "on a phone, a notice covers neither the title nor Close, and the last row 
   tab.resize(width, height)
   tab.set_storage_full(true)
   remove_beach(tab, "January 8, 2027")
-  expect tab.is_visible("That beach couldn't be removed on this device.")
+  expect tab.is_visible(not_removed)
   tab.scroll_by(css("dialog"), 0.0, 2000.0)
   expect not tab.bounding_box(css(".toast")).overlaps(tab.bounding_box(css(".beaches")))
   tab.scroll_by(css("dialog"), 0.0, -2000.0)

@@ -1,9 +1,10 @@
 import test_tabs { css }
-import ../helpers { cell_at, first_logbook, marks, open_muted, pieces, play_at, save_of, score }
+import ../helpers { cell_at, marks, open_muted, pieces, play_at, score }
 import ../rules/day
 import ../rules/game { Play }
 import ../rules/grid { cells }
 import ../rules/level { Level }
+import ../samples { old_save, save_of }
 
 with test_tabs
 
@@ -131,7 +132,7 @@ test "the last puzzle leads to today's beach" {
 }
 
 test "a result says how many hints were used, even one that was ignored, and only if any were" {
-  tab = open_muted("/?beach=20270108", saved: first_logbook)
+  tab = open_muted("/?beach=20270108", saved: old_save)
   expect score(tab) == "7 1,453 0" and tab.count(css(".toast")) == 0
   tab.click("Copy result")
   expect (tab.copied() else "").starts_with("🦀 ★☆☆ A chain of 7, and 1,453 joy. Can you beat it? ")

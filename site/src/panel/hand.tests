@@ -1,9 +1,10 @@
 import random
 import test_tabs { BrowserTab, css, wait }
-import ../helpers { Screen, first_logbook, middle, open_muted, phone, save_of, score, touch_at }
+import ../helpers { Screen, middle, open_muted, phone, score, touch_at }
 import ../rules/day
 import ../rules/game { Game, Play }
 import ../rules/grid { cells }
+import ../samples { old_save, save_of }
 
 with test_tabs
 
@@ -36,7 +37,7 @@ test "three presses at one point of a page that's scrolled to the bottom undo th
   set_time_limit(120s)
   (is_finger, pause) = each((true, 400ms), (false, 600ms))
   screen = if is_finger { phone } else { narrow_window }
-  tab = open_muted("/?beach=20270108", saved: first_logbook, screen: screen)
+  tab = open_muted("/?beach=20270108", saved: old_save, screen: screen)
   for _ in 0..2 { tab.press("u") }
   expect score(tab) == "7 1,327 2"
   scroll_down(tab, "Undo", 2000.0)
@@ -104,7 +105,7 @@ test "on any screen, however it's scrolled, Undo stays put through a whole day a
 test "on any screen, nothing that plays or gives a hint takes the place of a result's Undo" {
   set_time_limit(120s)
   screen = any_screen()
-  tab = open_muted(each("/?beach=20270108", "/?puzzle=3"), saved: first_logbook, screen: screen)
+  tab = open_muted(each("/?beach=20270108", "/?puzzle=3"), saved: old_save, screen: screen)
   tab.set_frame_rate(10)
   scroll_down(tab, css(".ending h3"), 2000.0)
   button = tab.bounding_box("Undo the last turn")

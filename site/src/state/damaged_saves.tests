@@ -1,18 +1,15 @@
-import test_tabs { BrowserTab, css, wait }
-import ../helpers { first_logbook, open_muted, play_at, score }
+import test_tabs { css, wait }
+import ../helpers { notices, open_muted, play_at, rows, score }
+import ../samples {
+  all_set_aside, beach_1, january_8, not_a_logbook, not_saved, old_save, one_set_aside,
+}
 
 with test_tabs
-
-const one_set_aside = "1 saved game couldn't be read, and has been set aside."
-const all_set_aside = "Your saved games couldn't be read, and have been set aside."
 
 const ninth_puzzle = `{"level":{"puzzle":9},"plays":[],"best_chain":3,"best_joy":9}`
 
 // The old save, with the ninth puzzle between its two entries.
-const with_ninth_puzzle: Text = first_logbook.replace("1453},", "1453},{ninth_puzzle},")
-
-// Only those that are in a live region count, since a screen reader has to hear them.
-fn notices(tab: BrowserTab) -> List<Text> { tab.texts(css("[aria-live] .toast > span")) }
+const with_ninth_puzzle: Text = old_save.replace("1453},", "1453},{ninth_puzzle},")
 
 test "an entry from a later version is set aside, and the games around it still open" {
   tab = open_muted("/?beach=20270108", saved: with_ninth_puzzle)
@@ -29,9 +26,7 @@ test "the next save carries the readable games, keeps the old text, and ends the
   play_at(tab, 26)
   tab.reload()
   expect score(tab) == "4 64 23" and notices(tab).is_empty()
-  tab.click("Beaches and puzzles")
-  expect tab.texts(css("tbody tr"))
-    == ["Beach 1 ☆☆☆ 4 64 1 0 Remove", "January 8, 2027 ★☆☆ 7 1,453 24 0 Remove"]
+  expect rows(tab) == [beach_1, january_8]
   expect tab.texts(css(".solved b")) == ["3. Across town"]
   expect tab.stored(:local, "logbook.unread") == with_ninth_puzzle
 }
@@ -43,12 +38,11 @@ test "an entry with one part that can't be read counts as never played" {
   tab = open_muted("/?beach=5", saved: saved)
   expect score(tab) == "0 0 24"
   expect notices(tab) == ["2 saved games couldn't be read, and have been set aside."]
-  tab.click("Beaches and puzzles")
-  expect tab.texts(css("tbody tr")) == ["January 8, 2027 ★☆☆ 7 1,453 24 0 Remove"]
+  expect rows(tab) == [january_8]
 }
 
 test "text that isn't a list of entries is set aside whole, and play goes on" {
-  saved = each("[not a logbook", "", `{"games":[]}`, `{"visits":7}`, first_logbook[..200])
+  saved = each(not_a_logbook, "", `{"games":[]}`, `{"visits":7}`, old_save[..200])
   tab = open_muted("/?beach=1", saved: saved)
   expect score(tab) == "0 0 24" and notices(tab) == [all_set_aside]
   play_at(tab, 26)
@@ -60,7 +54,7 @@ test "text that isn't a list of entries is set aside whole, and play goes on" {
 
 test "there's no notice for a save that can be read, even if a play in it isn't allowed" {
   on_a_rock = `{"visits":[{"level":{"beach":1},"plays":[{"card":0,"cell":36}]}]}`
-  saves: List<Text?> = [none, first_logbook, on_a_rock, `{"visits":[]}`]
+  saves: List<Text?> = [none, old_save, on_a_rock, `{"visits":[]}`]
   tab = open_muted("/?beach=1", saved: saves[each(0..saves.size)])
   expect score(tab) == "0 0 24" and notices(tab).is_empty()
   play_at(tab, 26)
@@ -134,7 +128,7 @@ test "nothing is saved over a damaged save until there's room to keep it" {
   tab.set_storage_full(true)
   for cell in [26, 44] { play_at(tab, cell) }
   expect score(tab) == "4 64 22" and tab.stored(:local, "logbook") == with_ninth_puzzle
-  expect notices(tab).sorted() == [one_set_aside, "Your changes couldn't be saved on this device."]
+  expect notices(tab).sorted() == [one_set_aside, not_saved]
   tab.set_storage_full(false)
   tab.click("Undo")
   expect notices(tab).is_empty() and tab.stored(:local, "logbook.unread") == with_ninth_puzzle

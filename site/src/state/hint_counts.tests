@@ -1,7 +1,7 @@
 import random
 import test_tabs
-import ../helpers { first_logbook, open_muted, play_at }
-import ./hints { hint_shown, refusals }
+import ../helpers { hint_shown, notices, open_muted, play_at }
+import ../samples { no_hints_left, not_a_logbook, old_save }
 
 with test_tabs
 
@@ -9,18 +9,18 @@ test "a tab that missed the last hint being used doesn't get another" {
   tab = open_muted("/?beach=1")
   tab.store(:local, "hints.1", "3", is_heard: false)
   tab.click("Hint (3)")
-  expect refusals(tab) == ["No hints left on this beach."] and tab.is_visible("Hint (0)")
+  expect notices(tab) == [no_hints_left] and tab.is_visible("Hint (0)")
 }
 
 test "a hint that can't be counted isn't given, since a reload would give it back" {
   tab = open_muted("/?beach=1")
   tab.set_storage_full(true)
   tab.click("Hint (3)")
-  expect refusals(tab) == ["Hints can't be counted on this device, so there's none for now."]
+  expect notices(tab) == ["Hints can't be counted on this device, so there's none for now."]
   expect hint_shown(tab) is none
   tab.set_storage_full(false)
   tab.click("Hint (3)")
-  expect hint_shown(tab) is not none and refusals(tab).is_empty() and tab.is_visible("Hint (2)")
+  expect hint_shown(tab) is not none and notices(tab).is_empty() and tab.is_visible("Hint (2)")
 }
 
 test "a count that can't be read gives no hint back, and costs other beaches none" {
@@ -30,7 +30,7 @@ test "a count that can't be read gives no hint back, and costs other beaches non
 }
 
 test "a hint leaves even a damaged logbook as it is, and losing the logbook gives none back" {
-  saved = each(first_logbook, "[not a logbook")
+  saved = each(old_save, not_a_logbook)
   tab = open_muted("/?beach=1", saved: saved)
   tab.press("h")
   expect tab.stored(:local, "logbook") == saved

@@ -1,25 +1,15 @@
 import test_tabs { BrowserTab, css, wait }
 import ../helpers {
-  cell_at, first_logbook, held, marks, nearly_over, open_in_show, open_muted, pieces, play_at,
-  point_at, score,
+  cell_at, hint_shown, nearly_over, notices, open_in_show, open_muted, pieces, play_at, point_at,
+  rows, score,
 }
 import ../rules/grid { Cell }
+import ../samples { changed_elsewhere, no_hints_left, old_save, undo_one_turn }
 
 with test_tabs
 
-const none_left = "No hints left on this beach."
-
-// The piece that's held, and the cell that's marked.
-pub fn hint_shown(tab: BrowserTab) -> (Text, Cell)? {
-  [("Hint", cell)] = marks(tab, "hint-mark") else return none
-  (held(tab), cell)
-}
-
-// Only those that are in a live region count, since a screen reader has to hear them.
-pub fn refusals(tab: BrowserTab) -> List<Text> { tab.texts(css("[aria-live] .toast > span")) }
-
 // Asks for a hint, sees that it's this one, and plays it by the keyboard.
-pub fn follow(tab: BrowserTab, piece: Str, cell: Cell) {
+fn follow(tab: BrowserTab, piece: Str, cell: Cell) {
   tab.press("h")
   expect hint_shown(tab) == (Text(piece), cell)
   tab.press("enter")
@@ -61,9 +51,9 @@ test "a beach has three hints, and Undo, Start over, a reload and another tab gi
   follow(tab, "Top shell 5", cell_at(2, 2))
   expect score(tab) == "5 106 22" and tab.is_visible("Last turn: a chain of 3")
   follow(tab, "Whelk 7", cell_at(6, 3))
-  expect score(tab) == "6 184 21" and refusals(tab).is_empty()
+  expect score(tab) == "6 184 21" and notices(tab).is_empty()
   tab.press("h")
-  expect refusals(tab) == [none_left] and hint_shown(tab) is none
+  expect notices(tab) == [no_hints_left] and hint_shown(tab) is none
 
   tab.click("Undo")
   tab.click("Start over")
@@ -71,24 +61,23 @@ test "a beach has three hints, and Undo, Start over, a reload and another tab gi
   tab.reload()
   for either in [tab, open_muted("/?beach=1")] {
     either.click("Hint (0)")
-    expect refusals(either) == [none_left] and hint_shown(either) is none
+    expect notices(either) == [no_hints_left] and hint_shown(either) is none
   }
 
   expect open_muted("/?beach=2").is_visible("Hint (3)")
-  tab.click("Beaches and puzzles")
-  expect tab.texts(css("tbody tr")) == ["Beach 1 ★☆☆ 6 184 0 3 Remove"]
+  expect rows(tab) == ["Beach 1 ★☆☆ 6 184 0 3 Remove"]
 }
 
 test "a puzzle that can't be solved says how far to undo, and then leads to the goal" {
   tab = open_muted("/?puzzle=3")
   for cell in [cell_at(1, 1), cell_at(1, 2)] { play_at(tab, cell) }
   tab.click("Hint")
-  expect refusals(tab) == ["This can't be solved from here. Undo 2 turns."]
+  expect notices(tab) == ["This can't be solved from here. Undo 2 turns."]
   tab.click("Start over")
-  expect refusals(tab).is_empty()
+  expect notices(tab).is_empty()
   for cell in [cell_at(3, 3), cell_at(1, 1)] { play_at(tab, cell) }
   tab.click("Hint")
-  expect refusals(tab) == ["This can't be solved from here. Undo 1 turn."]
+  expect notices(tab) == [undo_one_turn]
   tab.click("Undo")
   follow(tab, "Lane", cell_at(3, 4))
   follow(tab, "Top shell 6", cell_at(1, 1))
@@ -110,14 +99,14 @@ test "a puzzle's hints aren't counted, and come again" {
 }
 
 test "with no chain in sight a hint costs nothing, and once the game is over H does nothing" {
-  tab = open_muted("/?beach=20270108", saved: first_logbook)
+  tab = open_muted("/?beach=20270108", saved: old_save)
   finished = tab.screen()
   tab.press("h")
   expect tab.screen() == finished and score(tab) == "7 1,453 0"
   tab.click("Undo the last turn")
   expect pieces(tab).split_text(", ").list().sorted() == ["Lane", "Lane", "Lane", "Weed"]
   for _ in 0..2 { tab.click("Hint (3)") }
-  expect refusals(tab) == ["No chain in sight."] and hint_shown(tab) is none
+  expect notices(tab) == ["No chain in sight."] and hint_shown(tab) is none
   expect tab.is_visible("Hint (3)")
 }
 
@@ -155,7 +144,7 @@ test "the third hint's mark outlasts play on another level, and is still free to
   play_at(open_muted("/?beach=2"), 0)
   tab.click("Piece 1: Top shell 5")
   tab.click("Hint (0)")
-  expect hint_shown(tab) == ("Top shell 6", cell_at(7, 4)) and refusals(tab).is_empty()
+  expect hint_shown(tab) == ("Top shell 6", cell_at(7, 4)) and notices(tab).is_empty()
 }
 
 test "during a show, H and the button only skip it, however they're pressed" {
@@ -187,8 +176,8 @@ test "during a show, H and the button only skip it, however they're pressed" {
 
 test "a tab that missed a turn catches up in place of giving a hint for the old game" {
   tab = open_muted("/?beach=20270108")
-  tab.store(:local, "logbook", first_logbook, is_heard: false)
+  tab.store(:local, "logbook", old_save, is_heard: false)
   tab.press("h")
-  expect refusals(tab) == ["This game had changed in another tab, so here it is as it stands now."]
+  expect notices(tab) == [changed_elsewhere]
   expect score(tab) == "7 1,453 0" and tab.stored(:local, "hints.20270108") is none
 }

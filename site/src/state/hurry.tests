@@ -1,7 +1,6 @@
 import random
 import test_tabs { BrowserTab, wait }
-import ../helpers { cell_at, nearly_over, on_cell, open_in_show, score }
-import ./hints { hint_shown }
+import ../helpers { cell_at, hint_shown, nearly_over, on_cell, open_in_show, score }
 
 with test_tabs
 

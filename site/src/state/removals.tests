@@ -2,19 +2,17 @@ import json
 import random
 import test_tabs { BrowserTab, css }
 import ../helpers {
-  cell_at, click_cell, first_logbook, held, no_beaches, open_muted, open_three_beaches, pieces,
-  play_at, remove_beach, rows, score,
+  cell_at, click_cell, held, notices, open_muted, open_three_beaches, pieces, play_at, remove_beach,
+  rows, score,
 }
 import ../rules/game { Play }
 import ../rules/logbook { Logbook, Visit }
-import ./hints { refusals }
+import ../samples {
+  beach_1, beach_2, changed_elsewhere, damaged_save, january_8, no_beaches, not_a_logbook,
+  not_removed, old_save,
+}
 
 with test_tabs
-
-const beach_1 = "Beach 1 ☆☆☆ 4 64 1 0 Remove"
-const beach_2 = "Beach 2 ☆☆☆ 2 14 1 0 Remove"
-const january_8 = "January 8, 2027 ★☆☆ 7 1,453 24 0 Remove"
-const not_removed = "That beach couldn't be removed on this device."
 
 fn all_stored(tab: BrowserTab) -> List<(Text, Text?)> {
   tab.stored_keys(:local).map(key => (key, tab.stored(:local, key)))
@@ -56,7 +54,7 @@ test "a beach that's removed by the keyboard goes alone, and starts from nothing
 
 test "the open beach goes back to its first turn, even if it's the last in the list" {
   set_time_limit(120s)
-  tab = open_muted("/?beach=20270108", saved: first_logbook)
+  tab = open_muted("/?beach=20270108", saved: old_save)
   expect score(tab) == "7 1,453 0" and tab.count(css(".ending")) == 1 and rows(tab) == [january_8]
   remove_beach(tab, "January 8, 2027")
   expect tab.is_visible(no_beaches) and tab.is_focused(css(".beaches"))
@@ -77,7 +75,7 @@ test "removing the open beach stops its show, and leaves a sound save with nothi
   tab.click("Close")
   expect not tab.is_visible("Skip") and score(tab) == "0 0 24" and held(tab) == "Top shell 5"
   tab.reload()
-  expect tab.count(css(".suggestion")) == 0 and refusals(tab).is_empty() and rows(tab).is_empty()
+  expect tab.count(css(".suggestion")) == 0 and notices(tab).is_empty() and rows(tab).is_empty()
 }
 
 test "a beach that's removed in one tab goes in the other, whose next save doesn't bring it back" {
@@ -94,11 +92,11 @@ test "a beach that's removed in one tab goes in the other, whose next save doesn
 
 test "a removal that can't be saved removes nothing, then or with a later save" {
   set_time_limit(120s)
-  tab = open_muted("/?beach=20270108", saved: first_logbook)
+  tab = open_muted("/?beach=20270108", saved: old_save)
   tab.set_storage_full(true)
   tab.click("Beaches and puzzles")
   for _ in 0..2 { remove_beach(tab, "January 8, 2027") }
-  expect refusals(tab) == [not_removed] and rows(tab) == [january_8]
+  expect notices(tab) == [not_removed] and rows(tab) == [january_8]
   tab.click("Close")
   expect score(tab) == "7 1,453 0"
   if each(true, false) {
@@ -124,7 +122,7 @@ test "a removed beach keeps its hints used, and only a turn lists it again" {
   tab.reload()
   tab.click("Hint (2)")
   expect rows(tab).is_empty() and rows(other).is_empty()
-  tab.store(:local, "logbook", "[not a logbook")
+  tab.store(:local, "logbook", not_a_logbook)
   expect rows(tab).is_empty()
   tab.reload()
   play_at(tab, 26)
@@ -148,21 +146,21 @@ test "a tab that missed a removal neither lists the beach nor saves it back" {
   tab.press("h")
   for cell in [26, 44] { play_at(tab, cell) }
   tab.store(:local, "removed.1", "true", is_heard: false)
-  tab.store(:local, "logbook", first_logbook, is_heard: false)
+  tab.store(:local, "logbook", old_save, is_heard: false)
   match each("look", "play", "undo") {
     "play" => click_cell(tab, 0)
     "undo" => tab.click("Undo")
     else => {}
   }
 
-  expect rows(tab) == [january_8] and tab.stored(:local, "logbook") == first_logbook
+  expect rows(tab) == [january_8] and tab.stored(:local, "logbook") == old_save
 }
 
 test "a removal loses no turn that the tab hadn't heard of, on that beach or another" {
   set_time_limit(120s)
-  tab = open_muted("/?beach=2", saved: first_logbook)
+  tab = open_muted("/?beach=2", saved: old_save)
   expect rows(tab) == [january_8]
-  var newer = json.decode<Logbook>(first_logbook)
+  var newer = json.decode<Logbook>(old_save)
   is_same_beach = each(true, false)
   if is_same_beach {
     _ = newer.visits[0].plays.pop()
@@ -175,8 +173,7 @@ test "a removal loses no turn that the tab hadn't heard of, on that beach or ano
   remove_beach(tab, "January 8, 2027")
   if is_same_beach {
     expect rows(tab) == ["January 8, 2027 ★☆☆ 7 1,453 23 0 Remove"]
-    expect refusals(tab)
-      == ["This game had changed in another tab, so here it is as it stands now."]
+    expect notices(tab) == [changed_elsewhere]
   } else {
     tab.reload()
     expect rows(tab) == [beach_1]
@@ -185,7 +182,7 @@ test "a removal loses no turn that the tab hadn't heard of, on that beach or ano
 
 test "a removal is saved along with turns that couldn't be, unless another tab has saved since" {
   set_time_limit(120s)
-  tab = open_muted("/?beach=1", saved: first_logbook)
+  tab = open_muted("/?beach=1", saved: old_save)
   tab.set_storage_full(true)
   play_at(tab, 26)
   tab.set_storage_full(false)
@@ -193,7 +190,7 @@ test "a removal is saved along with turns that couldn't be, unless another tab h
   if is_overtaken { play_at(open_muted("/?beach=2"), cell_at(5, 7)) }
   expect rows(tab) == [beach_1, january_8]
   remove_beach(tab, "January 8, 2027")
-  expect refusals(tab).has(not_removed) == is_overtaken
+  expect notices(tab).has(not_removed) == is_overtaken
   expect rows(tab) == if is_overtaken { [beach_1, january_8] } else { [beach_1] }
   tab.reload()
   expect rows(tab) == if is_overtaken { [beach_2, january_8] } else { [beach_1] }
@@ -201,18 +198,17 @@ test "a removal is saved along with turns that couldn't be, unless another tab h
 
 test "a removal from a damaged save keeps its text and its other games, or else does nothing" {
   set_time_limit(120s)
-  damaged = first_logbook.replace("1453},", "1453},7,")
-  tab = open_muted("/?beach=1", saved: damaged)
+  tab = open_muted("/?beach=1", saved: damaged_save)
   expect rows(tab) == [january_8]
 
   // This leaves Chromium room for the removal's key, but not for a copy of the damaged text.
   tab.store(:local, "filler", "x".repeat(5 * 1024 * 1024 - 1000))
   remove_beach(tab, "January 8, 2027")
-  expect refusals(tab).has(not_removed) and rows(tab) == [january_8]
-  expect tab.stored(:local, "logbook") == damaged
+  expect notices(tab).has(not_removed) and rows(tab) == [january_8]
+  expect tab.stored(:local, "logbook") == damaged_save
   tab.store(:local, "filler", none)
   remove_beach(tab, "January 8, 2027")
-  expect refusals(tab).is_empty() and tab.stored(:local, "logbook.unread") == damaged
+  expect notices(tab).is_empty() and tab.stored(:local, "logbook.unread") == damaged_save
   tab.reload()
   expect rows(tab).is_empty() and tab.texts(css(".solved b")) == ["3. Across town"]
 }

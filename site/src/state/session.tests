@@ -1,12 +1,11 @@
 import json
 import random
 import test_tabs { BrowserTab, css, open_blank_tab }
-import ../helpers {
-  click_cell, first_logbook, held, on_cell, open_muted, pieces, play_at, save_of, score,
-}
+import ../helpers { click_cell, held, on_cell, open_muted, pieces, play_at, score }
 import ../rules/day
 import ../rules/grid { cells }
 import ../rules/logbook { Logbook, Visit }
+import ../samples { changed_elsewhere, not_a_logbook, old_save, save_of }
 import ../words { crab_name, tile_name }
 
 with test_tabs
@@ -96,7 +95,7 @@ test "two tabs that play, undo, reload and start over agree with a pile of games
 }
 
 test "games that were saved by the first version come back as they ended" {
-  tab = open_muted("/?beach=20270108", saved: first_logbook)
+  tab = open_muted("/?beach=20270108", saved: old_save)
   expect score(tab) == "7 1,453 0" and on_cell(tab, 31) == "Claude, size 12, squeeze 6"
   tab.visit("/?puzzle=3")
   expect score(tab) == "5 105 0" and tab.is_visible("Solved!")
@@ -153,7 +152,7 @@ test "whatever a tab does to a game that has changed unheard, it loses nothing a
 
   expect tab.stored(:local, "logbook") == text
   expect_to_show(tab, newer)
-  expect tab.is_visible("This game had changed in another tab, so here it is as it stands now.")
+  expect tab.is_visible(changed_elsewhere)
 }
 
 test "a game that changed unheard on another level is kept, and doesn't hold up this one" {
@@ -168,7 +167,7 @@ test "a game that changed unheard on another level is kept, and doesn't hold up 
 test "a damaged save doesn't stop the next turn from being saved" {
   on_a_rock = Logbook { visits: [Visit { level: :beach(1), plays: [Play { card: 0, cell: 36 }] }] }
   tab = open_muted("/?beach=1")
-  tab.store(:local, "logbook", each("[not a logbook", json.encode(on_a_rock)))
+  tab.store(:local, "logbook", each(not_a_logbook, json.encode(on_a_rock)))
   play_at(tab, 26)
   tab.reload()
   expect_to_show(tab, day_after([26]))

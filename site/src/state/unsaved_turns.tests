@@ -1,14 +1,11 @@
 import json
 import test_tabs { BrowserTab, css, role }
-import ../helpers { cell_at, first_logbook, open_muted, play_at, remove_beach, rows, score }
+import ../helpers { cell_at, open_muted, play_at, remove_beach, rows, score }
 import ../rules/game { Play }
 import ../rules/logbook { Logbook, Visit }
+import ../samples { damaged_save, january_8, not_a_logbook, not_removed, not_saved, old_save }
 
 with test_tabs
-
-const damaged: Text = first_logbook.replace("1453},", "1453},7,")
-const unsaved = "Your changes couldn't be saved on this device."
-const not_removed = "That beach couldn't be removed on this device."
 
 // Plays on beach 1 while storage is full, and then makes room.
 fn play_unsaved(tab: BrowserTab, cells: [Int]) {
@@ -19,12 +16,12 @@ fn play_unsaved(tab: BrowserTab, cells: [Int]) {
 
 test "with a damaged save, another tab's turn leaves this tab's unsaved turns and its warning" {
   set_time_limit(120s)
-  tab = open_muted("/?beach=1", saved: damaged)
+  tab = open_muted("/?beach=1", saved: damaged_save)
   play_unsaved(tab, [cell_at(4, 5), cell_at(6, 8)])
   other = open_muted("/?puzzle=1")
   play_at(other, cell_at(3, 2))
-  expect score(tab) == "4 64 22" and tab.is_visible(unsaved)
-  expect rows(tab) == ["Beach 1 ☆☆☆ 4 64 2 0 Remove", "January 8, 2027 ★☆☆ 7 1,453 24 0 Remove"]
+  expect score(tab) == "4 64 22" and tab.is_visible(not_saved)
+  expect rows(tab) == ["Beach 1 ☆☆☆ 4 64 2 0 Remove", january_8]
   expect score(other) == "4 40 0"
   other.reload()
   expect score(other) == "4 40 0"
@@ -32,13 +29,13 @@ test "with a damaged save, another tab's turn leaves this tab's unsaved turns an
 
 // The old save, with a turn on this beach too.
 fn with_turn_on(beach: u32) -> Text {
-  var logbook = json.decode<Logbook>(first_logbook)
+  var logbook = json.decode<Logbook>(old_save)
   logbook.visits.push(Visit { level: :beach(beach), plays: [Play { card: 0, cell: 0 }] })
   json.encode(logbook)
 }
 
 fn any_first_save() -> Text? {
-  saves: List<Text?> = [none, first_logbook, damaged]
+  saves: List<Text?> = [none, old_save, damaged_save]
   saves[each(0..saves.size)]
 }
 
@@ -51,12 +48,12 @@ test "whatever another tab saves, a tab keeps its unsaved turns, and saves nothi
     "another beach" => with_turn_on(2)
     "all removed" => `{"visits":[]}`
     "new damage" => with_turn_on(1).replace("1453},", "1453},8,")
-    else => "[not a logbook"
+    else => not_a_logbook
   }
 
   tab.store(:local, "logbook", newer, is_heard: each(true, false))
   tab.store(:local, "logbook.unread", "the other tab's copy")
-  expect score(tab) == "4 64 22" and tab.is_visible(unsaved)
+  expect score(tab) == "4 64 22" and tab.is_visible(not_saved)
 
   // Each of these looks for a newer save.
   tab.press("h")
@@ -79,7 +76,7 @@ test "unsaved turns outlast the logbook being cleared" {
 
 test "a tab with an unsaved turn can't remove a beach that another has since played" {
   set_time_limit(120s)
-  tab = open_muted("/?beach=2", saved: first_logbook)
+  tab = open_muted("/?beach=2", saved: old_save)
   tab.press("h")
   tab.visit("/?beach=1")
   play_unsaved(tab, [cell_at(4, 5)])
@@ -134,22 +131,22 @@ test "a removal that's refused doesn't take back an earlier one" {
   remove_beach(tab, "Beach 1")
   tab.click("Close")
   play_unsaved(tab, [cell_at(4, 5)])
-  tab.store(:local, "logbook", first_logbook)
+  tab.store(:local, "logbook", old_save)
   expect rows(tab).size == 1
   remove_beach(tab, "Beach 1")
   expect tab.is_visible(not_removed)
   tab.reload()
-  expect rows(tab) == ["January 8, 2027 ★☆☆ 7 1,453 24 0 Remove"]
+  expect rows(tab) == [january_8]
 }
 
 test "the warning about unsaved turns doesn't cover the notice of a refused removal" {
   set_time_limit(120s)
   tab = open_muted("/?beach=1")
   play_unsaved(tab, [cell_at(4, 5)])
-  tab.store(:local, "logbook", first_logbook)
+  tab.store(:local, "logbook", old_save)
   expect rows(tab).size == 1
   remove_beach(tab, "Beach 1")
-  expect tab.is_visible(not_removed) and tab.is_visible(unsaved)
+  expect tab.is_visible(not_removed) and tab.is_visible(not_saved)
   for (width, height) in [
     (1280, 800), (1120, 800), (1000, 800), (800, 390), (390, 800), (320, 568),
   ] {
