@@ -1,5 +1,5 @@
 import test_tabs { css, open_blank_tab, wait }
-import ./helpers { held, on_cell, open_muted, pieces, play_at, score }
+import ./helpers { cell_at, held, on_cell, open_muted, pieces, play_at, score }
 import ./samples { not_a_logbook }
 
 with test_tabs
@@ -19,22 +19,23 @@ test "a shell rehouses the street, and Undo puts everything back" {
   tab = open_muted("/?beach=1")
   expect tab.is_disabled("Undo")
   tab.click("Piece 3: Whelk 7")
-  play_at(tab, 26)
+  play_at(tab, cell_at(4, 5))
   expect score(tab) == "4 64 23"
-  expect on_cell(tab, 26) == "Pip, size 7, squeeze 1"
-  expect on_cell(tab, 30) == "Fig, size 1, squeeze 1"
+  expect on_cell(tab, cell_at(4, 5)) == "Pip, size 7, squeeze 1"
+  expect on_cell(tab, cell_at(5, 1)) == "Fig, size 1, squeeze 1"
   expect pieces(tab) == "Top shell 5, Top shell 6, Lane, Top shell 4"
 
   tab.click("Piece 1: Top shell 5")
   tab.click("Undo")
   expect score(tab) == "0 0 24" and held(tab) == "Whelk 7"
-  expect on_cell(tab, 26) == "Open sand" and on_cell(tab, 25) == "Pip, size 4, squeeze 5"
+  expect on_cell(tab, cell_at(4, 5)) == "Open sand"
+    and on_cell(tab, cell_at(4, 4)) == "Pip, size 4, squeeze 5"
 }
 
 test "a click on a crab or a rock costs nothing" {
   tab = open_muted("/?beach=1")
-  play_at(tab, 25)
-  play_at(tab, 36)
+  play_at(tab, cell_at(4, 4))
+  play_at(tab, cell_at(5, 7))
   expect score(tab) == "0 0 24"
 }
 
@@ -42,9 +43,9 @@ test "a game survives a reload, and two tabs take turns at it" {
   tab = open_muted("/?beach=1")
   other = open_muted("/?beach=1")
   elsewhere = open_muted("/?puzzle=2")
-  play_at(tab, 26)
-  play_at(elsewhere, 0)
-  play_at(other, 44)
+  play_at(tab, cell_at(4, 5))
+  play_at(elsewhere, cell_at(1, 1))
+  play_at(other, cell_at(6, 8))
   tab.reload()
   elsewhere.reload()
   expect (score(tab), score(other), score(elsewhere)) == ("4 64 22", "4 64 22", "0 0 1")
@@ -58,8 +59,8 @@ test "a damaged save, or an address that names no level, gives a fresh beach" {
 test "the game goes on when it can't be saved" {
   tab = open_muted("/?beach=1")
   tab.set_storage_full(true)
-  play_at(tab, 26)
-  play_at(tab, 44)
+  play_at(tab, cell_at(4, 5))
+  play_at(tab, cell_at(6, 8))
   expect score(tab) == "4 64 22"
 }
 

@@ -61,7 +61,10 @@ pub fn touch_at(tab: BrowserTab, point: (F64, F64), slide: (F64, F64)? = none) {
 // Rows and cells are counted from 1, as a player would count them.
 pub fn cell_at(row: Int, place: Int) -> Cell { Cell((row - 1) * 15 / 2 + place - 1) }
 
-pub fn point_at(tab: BrowserTab, cell: Cell) { tab.hover(css("#cell-{cell}")) }
+// The target of a step that acts on a cell.
+pub fn cell_button(cell: Int) -> Text { css("#cell-{cell}") }
+
+pub fn point_at(tab: BrowserTab, cell: Cell) { tab.hover(cell_button(cell)) }
 
 pub fn aimed_cell(tab: BrowserTab) -> Cell? {
   if tab.count(css(".aimed")) == 0 { return none }
@@ -76,7 +79,7 @@ pub fn marks(tab: BrowserTab, class: Str) -> List<(Text, Cell)> {
   tab.texts(css(".{class}")).map(words => (words, cell))
 }
 
-pub fn click_cell(tab: BrowserTab, cell: Int) { tab.click(css("#cell-{cell}")) }
+pub fn click_cell(tab: BrowserTab, cell: Int) { tab.click(cell_button(cell)) }
 
 // Plays the piece in hand, without waiting for the crabs.
 pub fn play_at(tab: BrowserTab, cell: Int) {
@@ -106,7 +109,7 @@ pub fn red_dots(tab: BrowserTab, home: Cell) -> Int {
 
 // What a screen reader is told is on a cell.
 pub fn on_cell(tab: BrowserTab, cell: Int) -> Text {
-  label = tab.attribute(css("#cell-{cell}"), "aria-label") else panic("no label")
+  label = tab.attribute(cell_button(cell), "aria-label") else panic("no label")
   label.cut_text(": ").1 else panic("no contents")
 }
 

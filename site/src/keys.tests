@@ -1,5 +1,7 @@
 import test_tabs { BrowserTab, css, wait }
-import ./helpers { aimed_cell, click_cell, held, on_cell, open_muted, play_at, score }
+import ./helpers {
+  aimed_cell, cell_at, cell_button, click_cell, held, on_cell, open_muted, play_at, point_at, score,
+}
 import ./rules/grid { Direction }
 
 with test_tabs
@@ -8,13 +10,13 @@ test "a turn can be played and undone with the keyboard alone, and is announced"
   tab = open_muted("/?beach=1")
   tab.press("3")
   tab.press("right")
-  expect held(tab) == "Whelk 7" and tab.is_focused(css("#cell-26"))
+  expect held(tab) == "Whelk 7" and tab.is_focused(cell_button(cell_at(4, 5)))
   expect tab.texts(css(".announcer"))
     == ["Whelk 7 here: a chain of 4. Next turn: a chain of 4, with Top shell 6. Row 5, cell 4."]
   key = each("enter", "space")
   tab.press(key)
   tab.press(key)
-  expect score(tab) == "4 64 23" and on_cell(tab, 26) == "Pip, size 7, squeeze 1"
+  expect score(tab) == "4 64 23" and on_cell(tab, cell_at(4, 5)) == "Pip, size 7, squeeze 1"
   expect tab.texts(css(".announcer")) == ["Turn 1: a chain of 4"]
   tab.press("u")
   expect score(tab) == "0 0 24"
@@ -34,15 +36,18 @@ test "each number takes its own piece, and each arrow goes its own way" {
     expect held(tab) == piece
   }
 
-  for (key, cell) in [("up", 18), ("left", 17), ("down", 24), ("right", 25)] {
+  for (key, cell) in [
+    ("up", cell_at(3, 4)), ("left", cell_at(3, 3)), ("down", cell_at(4, 3)),
+    ("right", cell_at(4, 4)),
+  ] {
     tab.press(key)
-    expect tab.is_focused(css("#cell-{cell}"))
+    expect tab.is_focused(cell_button(cell))
   }
 }
 
 test "keys don't reach the game behind a dialog" {
   tab = open_muted("/?beach=1")
-  play_at(tab, 26)
+  play_at(tab, cell_at(4, 5))
   tab.click(each("How to play", "Start over"))
   tab.press("u")
   tab.press("3")
@@ -52,10 +57,10 @@ test "keys don't reach the game behind a dialog" {
 
 test "the end of a game is announced, and then the beach takes no more pieces" {
   tab = open_muted("/?puzzle=1")
-  play_at(tab, 16)
+  play_at(tab, cell_at(3, 2))
   expect tab.texts(css(".announcer")) == ["Turn 1: a chain of 4. The game is over."]
-  play_at(tab, 0)
-  expect on_cell(tab, 0) == "Open sand" and tab.count(css(".cell.open")) == 0
+  play_at(tab, cell_at(1, 1))
+  expect on_cell(tab, cell_at(1, 1)) == "Open sand" and tab.count(css(".cell.open")) == 0
 }
 
 fn hold_down(tab: BrowserTab, key: Str) {
@@ -66,7 +71,7 @@ fn hold_down(tab: BrowserTab, key: Str) {
 
 test "holding U down takes back one turn, and not the whole day" {
   tab = open_muted("/?beach=1")
-  for cell in [26, 0, 1, 2] { play_at(tab, cell) }
+  for cell in [cell_at(4, 5), cell_at(1, 1), cell_at(1, 2), cell_at(1, 3)] { play_at(tab, cell) }
   hold_down(tab, "u")
   expect tab.texts(css(".scoreboard dd"))[2] == "21"
 }
@@ -74,9 +79,9 @@ test "holding U down takes back one turn, and not the whole day" {
 // The crabs are still moving, or else have settled, after two turns.
 fn two_turns_in(browser: Str, is_moving: Bool) -> BrowserTab {
   tab = open_muted("/?beach=1", browser: browser)
-  play_at(tab, 0)
+  play_at(tab, cell_at(1, 1))
   tab.click("Piece 3: Whelk 7")
-  if is_moving { click_cell(tab, 26) } else { play_at(tab, 26) }
+  if is_moving { click_cell(tab, cell_at(4, 5)) } else { play_at(tab, cell_at(4, 5)) }
   expect tab.is_visible("Skip") == is_moving
   tab
 }
@@ -97,27 +102,27 @@ test "wherever the focus is, holding any key but an arrow does just what one pre
 
 test "an arrow that's held down keeps going" {
   tab = open_muted("/?beach=1")
-  tab.focus(css("#cell-0"))
+  tab.focus(cell_button(cell_at(1, 1)))
   hold_down(tab, "right")
-  expect tab.is_focused(css("#cell-6"))
+  expect tab.is_focused(cell_button(cell_at(1, 7)))
 }
 
 test "Enter plays where the preview is, when the mouse has moved on from the focused cell" {
   tab = open_muted("/?beach=1")
-  tab.hover(css("#cell-14"))
+  point_at(tab, cell_at(2, 8))
   tab.press("1")
-  tab.hover(css("#cell-26"))
+  point_at(tab, cell_at(4, 5))
   expect tab.is_visible("Here: a chain of 4")
   tab.press("enter")
   wait(10s)
-  expect on_cell(tab, 14) == "Open sand" and score(tab) == "4 64 23"
+  expect on_cell(tab, cell_at(2, 8)) == "Open sand" and score(tab) == "4 64 23"
   expect tab.is_visible("Last turn: a chain of 4")
 }
 
 test "when no cell is lit up, Enter shows a play before it makes it" {
   tab = open_muted("/?beach=1")
-  tab.focus(css("#cell-14"))
-  tab.hover(css("#cell-26"))
+  tab.focus(cell_button(cell_at(2, 8)))
+  point_at(tab, cell_at(4, 5))
   tab.hover(css("h1"))
   tab.press("enter")
   expect tab.is_visible("Here: a chain of 4") and tab.count(css(".board .crab")) == 9
@@ -136,11 +141,11 @@ test "however the mouse and keys are mixed, the keys act on the cell that's lit 
 ) {
   set_time_limit(120s)
   tab = open_muted("/?beach=1")
-  tab.focus(css("#cell-20"))
+  tab.focus(cell_button(cell_at(3, 6)))
   for step in steps {
     lit = aimed_cell(tab)
     match step {
-      :point(cell) => tab.hover(css("#cell-{cell}"))
+      :point(cell) => point_at(tab, cell)
       :leave => tab.hover(css("h1"))
       :number => tab.press("2")
       :arrow(direction) => {
@@ -166,7 +171,8 @@ test "on each kind of cell, and after leaving it either way, the keyboard sees w
   set_time_limit(120s)
 
   // These are open sand, a crab, a rock, weed and a pool.
-  cell = css("#cell-{each(44, 25, 36, 4, 50)}")
+  cell =
+    cell_button(each(cell_at(6, 8), cell_at(4, 4), cell_at(5, 7), cell_at(1, 5), cell_at(7, 6)))
   (mouse, keyboard) = (two_turns_in("one", false), two_turns_in("other", false))
   mouse.hover(cell)
   keyboard.focus(cell)
@@ -181,11 +187,11 @@ test "an arrow with Alt, Ctrl or Meta held leaves the light where it is" {
   tab.press("1")
   for keys in ["alt+right", "ctrl+left", "meta+up"] {
     tab.press(keys)
-    expect aimed_cell(tab) == 25
+    expect aimed_cell(tab) == cell_at(4, 4)
   }
 
   tab.press("left")
-  expect aimed_cell(tab) == 24
+  expect aimed_cell(tab) == cell_at(4, 3)
 }
 
 // A test can't ask whether a key was canceled, but it can see the browser act on one.
@@ -204,12 +210,12 @@ test "no key that the game uses does anything to it while Alt, Ctrl or Meta is h
   set_time_limit(120s)
   held_keys = each("alt", "ctrl", "meta", "ctrl+alt")
   tab = open_muted("/?beach=1")
-  play_at(tab, 0)
-  tab.focus(css("#cell-26"))
+  play_at(tab, cell_at(1, 1))
+  tab.focus(cell_button(cell_at(4, 5)))
   before = tab.screen()
   arrows = Direction.all.map(direction => Text(direction.name))
   for key in arrows + ["enter", "space"] + commands.map(command => "{command.keys}") {
     tab.press("{held_keys}+{key}")
-    expect aimed_cell(tab) == 26 and tab.screen() == before
+    expect aimed_cell(tab) == cell_at(4, 5) and tab.screen() == before
   }
 }

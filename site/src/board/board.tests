@@ -1,5 +1,5 @@
 import test_tabs { css }
-import ../helpers { open_muted, play_at, red_dots }
+import ../helpers { cell_at, cell_button, open_muted, play_at, red_dots }
 import ../rules/grid { Cell }
 
 with test_tabs
@@ -8,16 +8,16 @@ fn scenery_at(cell: Cell) -> Text { ".scenery [transform='{center(cell).translat
 
 test "each crab's dots show its squeeze, and those beside weed fill faster" {
   tab = open_muted("/?puzzle=5")
-  homes: List<Cell> = [18, 23, 24, 25, 26]
+  homes: List<Cell> = [cell_at(3, 4), cell_at(4, 2), cell_at(4, 3), cell_at(4, 4), cell_at(4, 5)]
   expect homes.map(home => red_dots(tab, home)) == [3, 4, 3, 2, 2]
-  play_at(tab, 33)
+  play_at(tab, cell_at(5, 4))
   expect homes.map(home => red_dots(tab, home)) == [4, 5, 4, 5, 5]
 }
 
 test "lanes are joined to each other and to the shells beside them, and to nothing else" {
   tab = open_muted("/?puzzle=3")
-  play_at(tab, 17)
-  play_at(tab, 18)
+  play_at(tab, cell_at(3, 3))
+  play_at(tab, cell_at(3, 4))
   path = tab.attribute(css(".scenery .paving"), "d") else ""
   joins = path.split('M').list().filter(piece => piece.has('L'))
   expect joins == ["310.0 241.0L210.0 241.0", "310.0 241.0L410.0 241.0"]
@@ -35,12 +35,13 @@ test "on the screen, cells that touch are next to each other, and the sea is at 
 
 test "each shell, rock, pool and weed is drawn on its own cell, and each crab on its shell" {
   tab = open_muted("/?puzzle=1")
-  play_at(tab, 16)
+  play_at(tab, cell_at(3, 2))
   things: List<(Cell, Text)> = [
-    (5, ".rock"), (13, ".rock"), (38, ".rock"), (33, ".weed"), (42, ".pool"),
+    (cell_at(1, 6), ".rock"), (cell_at(2, 7), ".rock"), (cell_at(6, 2), ".rock"),
+    (cell_at(5, 4), ".weed"), (cell_at(6, 6), ".pool"),
   ]
   for (cell, kind) in things { expect tab.count(css("{scenery_at(cell)} {kind}")) == 1 }
-  homes: List<Cell> = [16, 17, 25, 26, 19]
+  homes: List<Cell> = [cell_at(3, 2), cell_at(3, 3), cell_at(4, 4), cell_at(4, 5), cell_at(3, 5)]
   expect homes.flat_map(home => tab.texts(css("{scenery_at(home)} .seashell")))
     == ["5", "4", "3", "2", "1"]
   expect homes.map(home => red_dots(tab, home)) == [1, 1, 3, 4, 1]
@@ -49,7 +50,9 @@ test "each shell, rock, pool and weed is drawn on its own cell, and each crab on
 
 test "a screen reader is told each cell's row, and its place in the row" {
   tab = open_muted("/?puzzle=1")
-  expect [0, 5, 7, 14, 17, 33, 42, 51].map(cell => tab.name_of(css("#cell-{cell}"))) == [
+
+  // These are the numbers that a save has for its cells.
+  expect [0, 5, 7, 14, 17, 33, 42, 51].map(cell => tab.name_of(cell_button(cell))) == [
     "Row 1, cell 1: Open sand",
     "Row 1, cell 6: Rock",
     "Row 2, cell 1: Open sand",

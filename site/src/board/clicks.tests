@@ -2,8 +2,8 @@ import json
 import random
 import test_tabs { BrowserTab, css, wait }
 import ../helpers {
-  aimed_cell, click_cell, middle, nearly_over, on_cell, open_in_show, open_muted, phone, score,
-  touch_at,
+  aimed_cell, cell_at, cell_button, click_cell, middle, nearly_over, on_cell, open_in_show,
+  open_muted, phone, point_at, score, touch_at,
 }
 import ../rules/game { Play }
 import ../rules/grid { cells }
@@ -11,7 +11,7 @@ import ../rules/logbook { Logbook }
 
 with test_tabs
 
-const sand = "#cell-44"
+const sand = cell_at(6, 8)
 
 // Ways to hurry the crabs. A pause is long enough for a show that's nearly over to end by itself.
 type Gesture =
@@ -25,10 +25,10 @@ type Gesture =
 
 fn make(tab: BrowserTab, gesture: Gesture) {
   match gesture {
-    :click => tab.click(css(sand))
-    :double_click => tab.double_click(css(sand))
+    :click => click_cell(tab, sand)
+    :double_click => tab.double_click(cell_button(sand))
     :slow_click => {
-      tab.hover(css(sand))
+      point_at(tab, sand)
       tab.pointer_down()
       wait(300ms)
       tab.pointer_up()
@@ -42,7 +42,7 @@ fn make(tab: BrowserTab, gesture: Gesture) {
 
 fn tap(tab: BrowserTab, times: Int = 1, pause: Duration = 0s) {
   for _ in 0..times {
-    tab.tap(css(sand))
+    tab.tap(cell_button(sand))
     wait(pause)
   }
 }
@@ -52,9 +52,11 @@ test "no click or tap that begins during a show spends a turn, and a separate on
   gesture = Gesture.all[each(0..Gesture.all.size)]
   tab = open_in_show(time: each(100ms, nearly_over))
   make(tab, gesture)
-  expect not tab.is_visible("Skip") and score(tab) == "4 64 23" and on_cell(tab, 44) == "Open sand"
+  expect not tab.is_visible("Skip")
+    and score(tab) == "4 64 23"
+    and on_cell(tab, sand) == "Open sand"
   wait(1s)
-  if gesture is :click | :double_click | :slow_click { click_cell(tab, 44) } else { tap(tab) }
+  if gesture is :click | :double_click | :slow_click { click_cell(tab, sand) } else { tap(tab) }
   expect score(tab) == "4 64 22"
 }
 
@@ -66,7 +68,7 @@ test "a show that's nearly over does end by itself in a pause" {
 
 test "a double click on Skip doesn't go on to press the button that takes its place" {
   tab = open_muted("/?puzzle=1")
-  click_cell(tab, 16)
+  click_cell(tab, cell_at(3, 2))
   tab.point_at("Skip", 20.0, 24.0)
   tab.double_click("Skip")
   expect tab.is_visible("Solved!") and tab.address() == "/?puzzle=1"
@@ -86,9 +88,9 @@ test "a tap that slides onto a cell, from the sand's edge or from another cell, 
   expect not tab.is_visible("Skip") and score(tab) == "0 0 24"
   touch_at(tab, (235.0, 293.0), slide: (14.0, 0.0))
   expect not tab.is_visible("Skip") and score(tab) == "0 0 24"
-  tab.tap(css("#cell-26"))
+  tab.tap(cell_button(cell_at(4, 5)))
   expect tab.is_visible("Here: a chain of 4") and score(tab) == "0 0 24"
-  tab.tap(css("#cell-26"))
+  tab.tap(cell_button(cell_at(4, 5)))
   tab.tap("Skip")
   expect score(tab) == "4 64 23"
 }
@@ -108,7 +110,7 @@ test "wherever a finger lands and slides, it plays only on the cell that was lit
     goal = if rng.below(3) == 0 { lit else anywhere } else { anywhere }
 
     // A cell is 48 pixels across, so the finger lands near its edge and slides toward its middle.
-    (x, y) = middle(tab.bounding_box(css("#cell-{goal}")))
+    (x, y) = middle(tab.bounding_box(cell_button(goal)))
     (angle, reach, slide) =
       (6.28 * rng.float(), 20.0 + 8.0 * rng.float(), F64(14 - rng.below(3) * 4))
     (across, down) = (angle.cos(), angle.sin())
@@ -123,8 +125,8 @@ test "wherever a finger lands and slides, it plays only on the cell that was lit
 
 test "a finger that comes down during a show spends nothing by sliding onto a cell or onto Hint" {
   tab = open_muted("/?beach=1", screen: phone)
-  for _ in 0..2 { tab.tap(css("#cell-26")) }
-  tab.tap(css("#cell-45"))
+  for _ in 0..2 { tab.tap(cell_button(cell_at(4, 5))) }
+  tab.tap(cell_button(cell_at(7, 1)))
   wait(nearly_over)
   (x, y, right, down) = each((53.0, 535.0, 0.0, -6.0), (160.0, 656.0, 14.0, 0.0))
   expect tab.is_visible("Skip")

@@ -1,5 +1,5 @@
 import test_tabs { css, wait }
-import ../helpers { click_cell, open_muted }
+import ../helpers { cell_at, click_cell, open_muted }
 import ../rules/outlook { played_for }
 import ../samples { save_of }
 
@@ -18,7 +18,7 @@ test "a line never hides its own shell, and finds any clear row" (vacancy: Cell,
 test "on the page, the plank keeps off a crab who lives below the shell" with test_tabs {
   tab = open_muted("/?puzzle=7")
   tab.click("Piece 3: Conch 10")
-  click_cell(tab, 40)
+  click_cell(tab, cell_at(6, 4))
   wait(600ms)
   plank = tab.bounding_box(css(".plank"))
   at_home = tab.bounding_boxes(css(".board .crab:not(.out)"))
@@ -27,7 +27,7 @@ test "on the page, the plank keeps off a crab who lives below the shell" with te
 
 test "with no clear stretch, whoever is under the plank is drawn over it" with test_tabs {
   tab = open_muted("/?beach=309", saved: save_of(:beach(309), played_for(14, :beach(309), 309)))
-  click_cell(tab, 22)
+  click_cell(tab, cell_at(4, 1))
   wait(600ms)
   plank = tab.bounding_box(css(".plank"))
   under = tab.bounding_boxes(css(".board .crab:not(.out)")).count(crab => crab.overlaps(plank))

@@ -1,18 +1,18 @@
 import test_tabs { BrowserTab, css, open_blank_tab, open_tab }
-import ../helpers { cell_at, marks, open_muted, play_at, point_at, score }
-import ../rules/grid
+import ../helpers { cell_at, cell_button, marks, open_muted, play_at, point_at, score }
+import ../rules/grid { Cell }
 import ../rules/outlook { played_for }
 import ../samples { save_of }
 
 with test_tabs
 
-fn green_cells(tab: BrowserTab) -> List<Int> {
-  List.filled_by(52, cell => cell).filter(cell => tab.count(css("#cell-{cell}.in-range")) == 1)
+fn green_cells(tab: BrowserTab) -> List<Cell> {
+  grid.cells.filter(cell => tab.count(css("#cell-{cell}.in-range")) == 1)
 }
 
 test "pointing shows the chain, and playing gives just that" {
   tab = open_tab("/?beach=1")
-  tab.hover(css("#cell-26"))
+  point_at(tab, cell_at(4, 5))
   moves: List<Text> = [
     "Pip 4 → 5 2 in line, squeeze 5",
     "Mabel 3 → 4 2 in line, squeeze 4",
@@ -24,23 +24,23 @@ test "pointing shows the chain, and playing gives just that" {
   expect tab.texts(css(".length")) == ["Chain 4"] and tab.count(css(".arrow")) == 4
   expect score(tab) == "0 0 24"
 
-  play_at(tab, 26)
+  play_at(tab, cell_at(4, 5))
   expect tab.is_visible("Last turn: a chain of 4") and tab.texts(css(".notes li")) == moves
   expect tab.count(css(".arrow")) == 0
 }
 
 test "an arrow goes from the crab to the shell, by the way that it walks" {
   tab = open_tab("/?beach=1")
-  tab.hover(css("#cell-1"))
+  point_at(tab, cell_at(1, 2))
   expect tab.attribute(css(".shaft"), "d") == "M378.0 67.0L310.0 67.0L242.0 67.0"
   expect tab.attribute(css(".arrow .head"), "transform") == "translate(242.0 67.0) rotate(180)"
-  tab.hover(css("#cell-14"))
+  point_at(tab, cell_at(2, 8))
   expect tab.is_visible("Here: no chain") and tab.count(css(".arrow")) == 0
 }
 
 test "each move of a chain has an arrow into the shell that it takes" {
   tab = open_tab("/?puzzle=1")
-  tab.hover(css("#cell-16"))
+  point_at(tab, cell_at(3, 2))
   for shaft in [
     "M278.0 241.0L242.0 241.0",
     "M344.1 300.3L325.9 268.7",
@@ -53,49 +53,56 @@ test "each move of a chain has an arrow into the shell that it takes" {
 
 test "weed shows whom it would feed" {
   tab = open_tab("/?puzzle=5")
-  tab.hover(css("#cell-33"))
+  point_at(tab, cell_at(5, 4))
   expect tab.texts(css(".meal")) == ["+2", "+2"] and tab.is_visible("Here: food for 2 crabs")
   for crab in ["360.0 328.0", "460.0 328.0"] {
     expect tab.count(css(".meal[transform^='translate({crab})']")) == 1
   }
 
-  expect green_cells(tab) == [25, 26, 32, 34, 40, 41]
+  expect green_cells(tab)
+    == [cell_at(4, 4), cell_at(4, 5), cell_at(5, 3), cell_at(5, 5), cell_at(6, 4), cell_at(6, 5)]
 }
 
 test "a pool shows that it feeds less, but two cells away" {
   tab = open_tab("/?puzzle=4")
-  tab.hover(css("#cell-18"))
+  point_at(tab, cell_at(3, 4))
   expect tab.texts(css(".meal")) == ["+1", "+1", "+1", "+1", "+1"]
   expect tab.is_visible("Here: food for 5 crabs") and green_cells(tab).size == 18
 }
 
 test "the preview is of the piece in hand, on the cell that's pointed at" {
   tab = open_tab("/?puzzle=2")
-  tab.hover(css("#cell-22"))
+  point_at(tab, cell_at(4, 1))
   expect tab.texts(css(".ghost-piece")) == ["7"] and tab.is_visible("Here: a chain of 2")
   expect tab.attribute(css(".ghost-piece > g"), "transform") == "translate(60.0 328.0)"
-  expect green_cells(tab) == [7, 8, 15, 16, 22, 23, 30, 31, 37, 38]
+  expect green_cells(tab) == [
+    cell_at(2, 1), cell_at(2, 2), cell_at(3, 1), cell_at(3, 2), cell_at(4, 1), cell_at(4, 2),
+    cell_at(5, 1), cell_at(5, 2), cell_at(6, 1), cell_at(6, 2),
+  ]
   tab.click("Piece 2: Top shell 4")
-  tab.hover(css("#cell-22"))
+  point_at(tab, cell_at(4, 1))
   expect tab.texts(css(".ghost-piece")) == ["4"] and tab.is_visible("Here: no chain")
 }
 
 test "pointing at a crab shows its growth, and how far it can walk" {
   tab = open_tab("/?beach=1")
-  tab.hover(css("#cell-3"))
+  point_at(tab, cell_at(1, 4))
   expect tab.is_visible("Basil, size 1") and tab.is_visible("Squeeze 1 of 6, and grows 3 a turn.")
-  expect green_cells(tab) == [1, 2, 3, 9, 10, 11, 12, 17, 18, 19]
+  expect green_cells(tab) == [
+    cell_at(1, 2), cell_at(1, 3), cell_at(1, 4), cell_at(2, 3), cell_at(2, 4), cell_at(2, 5),
+    cell_at(2, 6), cell_at(3, 3), cell_at(3, 4), cell_at(3, 5),
+  ]
 }
 
 test "a finger looks with one tap, and plays with a second on the same cell" {
   tab = open_blank_tab()
   tab.add_touch_screen()
   tab.visit("/?beach=1")
-  tab.tap(css("#cell-12"))
-  tab.tap(css("#cell-26"))
+  tab.tap(cell_button(cell_at(2, 6)))
+  tab.tap(cell_button(cell_at(4, 5)))
   expect score(tab) == "0 0 24" and tab.is_visible("Here: a chain of 4")
   expect tab.texts(css(".tap-again")) == ["Tap again"]
-  tab.tap(css("#cell-26"))
+  tab.tap(cell_button(cell_at(4, 5)))
   tab.tap("Skip")
   expect score(tab) == "4 64 23"
 }
@@ -168,7 +175,7 @@ test "the arrows are numbered as the moves are listed, each beside the crab that
 test "arrows that cross the same cell are drawn apart there" {
   tab = open_muted("/?beach=17", saved: save_of(:beach(17), played_for(14, :beach(17), 1)))
   tab.click(css(".piece:nth-child(4)"))
-  point_at(tab, 20)
+  point_at(tab, cell_at(3, 6))
   var corners = List<Text>()
   for nth in 1..=6 {
     shaft = tab.attribute(css(":nth-child({nth} of .arrow) .shaft"), "d") else panic("no arrow")

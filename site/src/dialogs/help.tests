@@ -1,5 +1,5 @@
 import test_tabs { css }
-import ../helpers { open_muted, play_at }
+import ../helpers { cell_at, open_muted, play_at }
 
 with test_tabs
 
@@ -14,9 +14,9 @@ test "the help leads to the first puzzle" {
 test "a new player is shown a good first move, and no more" {
   tab = open_muted("/?beach=1")
 
-  // That's the center of cell 17, the first of those beside Pip.
+  // That's the center of row 3, cell 3, the first of the cells beside Pip.
   expect tab.attribute(css(".suggestion"), "transform") == "translate(310.0 241.0)"
-  play_at(tab, 17)
+  play_at(tab, cell_at(3, 3))
   expect tab.is_visible("Last turn: a chain of 4") and tab.count(css(".suggestion")) == 0
 }
 

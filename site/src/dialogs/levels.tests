@@ -1,25 +1,25 @@
 import test_tabs { css, open_tab, wait }
 import time
-import ../helpers { held, open_muted, open_three_beaches, play_at, remove_beach, score }
+import ../helpers { cell_at, held, open_muted, open_three_beaches, play_at, remove_beach, score }
 import ../samples { january_8, no_beaches, not_removed, old_save }
 
 with test_tabs
 
 test "a puzzle is marked as solved only once its goal is met" {
   tab = open_tab("/?puzzle=2")
-  play_at(tab, 22)
+  play_at(tab, cell_at(4, 1))
   tab.click("Beaches and puzzles")
   expect tab.is_visible(no_beaches)
   tab.click(css(".puzzle:first-child"))
   expect tab.address() == "/?puzzle=1" and tab.is_visible(level.puzzle(1).tip)
-  play_at(tab, 16)
+  play_at(tab, cell_at(3, 2))
   tab.click("Beaches and puzzles")
   expect tab.texts(css(".solved b")) == ["1. Moving day"]
 }
 
 test "a beach that's left is listed with its records, and can be taken up again" {
   tab = open_tab("/?beach=1")
-  play_at(tab, 26)
+  play_at(tab, cell_at(4, 5))
   tab.click("Piece 3: Whelk 7")
   tab.click("Beaches and puzzles")
   tab.click("New beach")
@@ -52,13 +52,13 @@ test "a day's beach is named for its date" {
 test "records and a solved puzzle stand after an undo, and the latest beach is listed first" {
   set_time_limit(120s)
   tab = open_muted("/?puzzle=1")
-  play_at(tab, 16)
+  play_at(tab, cell_at(3, 2))
   tab.click("Undo the last turn")
   tab.visit("/?beach=1")
-  play_at(tab, 26)
+  play_at(tab, cell_at(4, 5))
   tab.click("Undo")
   tab.visit("/?beach=20270108")
-  play_at(tab, 51)
+  play_at(tab, cell_at(7, 7))
   tab.click("Beaches and puzzles")
   expect tab.texts(css(".solved b")) == ["1. Moving day"]
   expect tab.texts(css("tbody tr"))

@@ -10,13 +10,13 @@ with test_tabs
 
 test "a puzzle that's missed can be tried again, and one that's solved leads to the next" {
   tab = open_muted("/?puzzle=2")
-  play_at(tab, 22)
-  play_at(tab, 26)
+  play_at(tab, cell_at(4, 1))
+  play_at(tab, cell_at(4, 5))
   expect tab.is_visible("Your longest chain was 3, and the goal is 6.")
   tab.click("Try again")
   tab.click("Piece 2: Top shell 4")
-  play_at(tab, 26)
-  play_at(tab, 22)
+  play_at(tab, cell_at(4, 5))
+  play_at(tab, cell_at(4, 1))
   expect tab.is_visible("One shell gave 6 crabs a bigger home.") and score(tab) == "6 84 0"
   expect tab.count(css(".goals .met")) == 1
   tab.click("Next puzzle")
@@ -25,7 +25,7 @@ test "a puzzle that's missed can be tried again, and one that's solved leads to 
 
 test "starting a beach over asks first" {
   tab = open_muted("/?beach=1")
-  play_at(tab, 26)
+  play_at(tab, cell_at(4, 5))
   tab.click("Start over")
   tab.click("Cancel")
   expect score(tab) == "4 64 23"
@@ -36,7 +36,7 @@ test "starting a beach over asks first" {
 
 test "going Back while that question is open clears nothing" {
   tab = open_muted("/?puzzle=1")
-  play_at(tab, 16)
+  play_at(tab, cell_at(3, 2))
   tab.click("Beaches and puzzles")
   tab.click("New beach")
   for cell in 0..3 { play_at(tab, cell) }
@@ -124,7 +124,11 @@ test "a finished day can be played again with the same pieces, or left for a new
 }
 
 test "the last puzzle leads to today's beach" {
-  plays = [Play { card: 0, cell: 20 }, Play { card: 0, cell: 28 }, Play { card: 0, cell: 49 }]
+  plays = [
+    Play { card: 0, cell: cell_at(3, 6) },
+    Play { card: 0, cell: cell_at(4, 7) },
+    Play { card: 0, cell: cell_at(7, 5) },
+  ]
   tab = open_muted("/?puzzle=8", saved: save_of(:puzzle(8), Level.puzzle(8).replay(plays)))
   expect tab.is_visible("One shell gave 11 crabs a bigger home.")
   tab.click("Go to today's beach")

@@ -1,5 +1,5 @@
 import test_tabs { css, wait }
-import ../helpers { notices, open_muted, play_at, rows, score }
+import ../helpers { cell_at, notices, open_muted, play_at, rows, score }
 import ../samples {
   all_set_aside, beach_1, january_8, not_a_logbook, not_saved, old_save, one_set_aside,
 }
@@ -23,7 +23,7 @@ test "an entry from a later version is set aside, and the games around it still 
 test "the next save carries the readable games, keeps the old text, and ends the notice" {
   set_time_limit(120s)
   tab = open_muted("/?beach=1", saved: with_ninth_puzzle)
-  play_at(tab, 26)
+  play_at(tab, cell_at(4, 5))
   tab.reload()
   expect score(tab) == "4 64 23" and notices(tab).is_empty()
   expect rows(tab) == [beach_1, january_8]
@@ -45,7 +45,7 @@ test "text that isn't a list of entries is set aside whole, and play goes on" {
   saved = each(not_a_logbook, "", `{"games":[]}`, `{"visits":7}`, old_save[..200])
   tab = open_muted("/?beach=1", saved: saved)
   expect score(tab) == "0 0 24" and notices(tab) == [all_set_aside]
-  play_at(tab, 26)
+  play_at(tab, cell_at(4, 5))
   expect score(tab) == "4 64 23"
   tab.reload()
   expect score(tab) == "4 64 23" and notices(tab).is_empty()
@@ -57,7 +57,7 @@ test "there's no notice for a save that can be read, even if a play in it isn't 
   saves: List<Text?> = [none, old_save, on_a_rock, `{"visits":[]}`]
   tab = open_muted("/?beach=1", saved: saves[each(0..saves.size)])
   expect score(tab) == "0 0 24" and notices(tab).is_empty()
-  play_at(tab, 26)
+  play_at(tab, cell_at(4, 5))
   expect tab.stored(:local, "logbook.unread") is none
 }
 
@@ -116,9 +116,9 @@ test "whichever entries are damaged, the page goes on as if they alone had never
   }
 
   // A tab that's behind on the open game spends its first click on catching up.
-  if arrival == :unheard and flaws[0] is none { play_at(tab, 44) }
+  if arrival == :unheard and flaws[0] is none { play_at(tab, cell_at(6, 8)) }
   if arrival != :unheard { expect score(tab) == score(twin) }
-  for either in [tab, twin] { play_at(either, 44) }
+  for either in [tab, twin] { play_at(either, cell_at(6, 8)) }
   expect tab.stored(:local, "logbook") == twin.stored(:local, "logbook")
   expect tab.stored(:local, "logbook.unread") == if lost > 0 { some(saved) } else { none }
 }
@@ -126,7 +126,7 @@ test "whichever entries are damaged, the page goes on as if they alone had never
 test "nothing is saved over a damaged save until there's room to keep it" {
   tab = open_muted("/?beach=1", saved: with_ninth_puzzle)
   tab.set_storage_full(true)
-  for cell in [26, 44] { play_at(tab, cell) }
+  for cell in [cell_at(4, 5), cell_at(6, 8)] { play_at(tab, cell) }
   expect score(tab) == "4 64 22" and tab.stored(:local, "logbook") == with_ninth_puzzle
   expect notices(tab).sorted() == [one_set_aside, not_saved]
   tab.set_storage_full(false)
@@ -145,19 +145,19 @@ test "the notice stays up until a turn is saved, and covers no control on a phon
   notice = tab.bounding_box(css(".toast"))
   controls = tab.bounding_boxes(css(".toolbar button, .cell, .hand button"))
   expect not controls.any(control => control.overlaps(notice))
-  play_at(tab, 26)
+  play_at(tab, cell_at(4, 5))
   expect notices(tab).is_empty()
 }
 
 test "each new damage is set aside, and costs none of the texts that were kept before" {
   tab = open_muted("/?beach=1", saved: "first")
   for text in ["second", "third", "third"] {
-    play_at(tab, 26)
+    play_at(tab, cell_at(4, 5))
     tab.store(:local, "logbook", text)
     expect score(tab) == "0 0 24" and notices(tab) == [all_set_aside]
   }
 
-  play_at(tab, 26)
+  play_at(tab, cell_at(4, 5))
   keys = tab.stored_keys(:local).filter(key => key.starts_with("logbook.unread"))
   expect keys.filter_map(key => tab.stored(:local, key)) == ["third", "first", "second"]
   tab.reload()
@@ -168,9 +168,9 @@ test "two tabs that opened on a damaged save take turns, and both drop the notic
   tab = open_muted("/?beach=1", saved: with_ninth_puzzle)
   other = open_muted("/?beach=1")
   expect notices(other) == [one_set_aside]
-  play_at(tab, 26)
+  play_at(tab, cell_at(4, 5))
   expect notices(other).is_empty()
-  play_at(other, 44)
+  play_at(other, cell_at(6, 8))
   expect score(tab) == "4 64 22" and tab.stored(:local, "logbook.unread") == with_ninth_puzzle
   other.visit("/?puzzle=3")
   expect other.is_visible("Solved!")
@@ -179,7 +179,7 @@ test "two tabs that opened on a damaged save take turns, and both drop the notic
 test "a readable game that a damaged save brings to an open tab is carried into the next save" {
   tab = open_muted("/?beach=1", saved: logbook_of([entry(2, none)]))
   tab.store(:local, "logbook", with_ninth_puzzle, is_heard: each(true, false))
-  play_at(tab, 26)
+  play_at(tab, cell_at(4, 5))
   tab.visit("/?beach=20270108")
   expect score(tab) == "7 1,453 0"
 }

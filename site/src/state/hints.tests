@@ -35,7 +35,7 @@ test "a hint chooses a piece, marks and lights a cell, and is free to see again"
     expect tab.count(css(".suggestion")) == 0 and tab.stored(:local, "logbook") is none
     if again { break }
     tab.click("Piece 4: Top shell 4")
-    point_at(tab, 0)
+    point_at(tab, cell_at(1, 1))
     expect hint_shown(tab) == ("Top shell 4", cell_at(7, 4))
   }
 
@@ -116,11 +116,11 @@ test "the mark goes when the game changes, or on a reload or leaving, and the ne
   tab.press("h")
   match each("turn", "other tab", "reload", "leave") {
     "turn" => {
-      play_at(tab, 0)
+      play_at(tab, cell_at(1, 1))
       tab.click("Undo")
     }
     "other tab" => {
-      play_at(other, 0)
+      play_at(other, cell_at(1, 1))
       other.click("Undo")
     }
     "reload" => tab.reload()
@@ -141,7 +141,7 @@ test "the third hint's mark outlasts play on another level, and is still free to
   tab = open_muted("/?beach=1")
   tab.store(:local, "hints.1", "2")
   tab.click("Hint (1)")
-  play_at(open_muted("/?beach=2"), 0)
+  play_at(open_muted("/?beach=2"), cell_at(1, 1))
   tab.click("Piece 1: Top shell 5")
   tab.click("Hint (0)")
   expect hint_shown(tab) == ("Top shell 6", cell_at(7, 4)) and notices(tab).is_empty()

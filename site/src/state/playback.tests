@@ -1,5 +1,7 @@
 import test_tabs { css, open_tab, wait }
-import ../helpers { cell_at, click_cell, on_cell, open_in_show, open_muted, red_dots, score }
+import ../helpers {
+  cell_at, cell_button, click_cell, on_cell, open_in_show, open_muted, red_dots, score,
+}
 
 with test_tabs
 
@@ -12,7 +14,7 @@ test "the crabs line up by size, move one at a time, and are then counted" {
   expect tab.is_visible("Pip is the most cramped, and moves in.")
   wait(3400ms)
   expect tab.is_visible("Fig comes ashore for the spare size 1.")
-  expect tab.attribute(css(".vacant"), "id") == "cell-30"
+  expect tab.attribute(css(".vacant"), "id") == "cell-{cell_at(5, 1)}"
   expect tab.texts(css(".move-number")) == ["1", "2", "3", "4"]
   expect tab.attribute(css(".move-number", text: "3"), "transform") == "translate(260.0 328.0)"
   wait(1s)
@@ -25,7 +27,7 @@ test "the crabs line up by size, move one at a time, and are then counted" {
 test "a long line is drawn with the biggest on the left, and its winner's dots are cleared" {
   tab = open_muted("/?puzzle=7")
   tab.click("Piece 3: Conch 10")
-  click_cell(tab, 40)
+  click_cell(tab, cell_at(6, 4))
   wait(600ms)
   expect tab.is_visible("6 crabs line up for size 10.")
   for (size, x) in [(8, 115), (7, 193), (6, 271), (4, 349), (3, 427), (1, 505)] {
@@ -34,7 +36,7 @@ test "a long line is drawn with the biggest on the left, and its winner's dots a
 
   wait(800ms)
   expect tab.is_visible("Ida comes ashore for the spare size 1.")
-  expect (red_dots(tab, 40), red_dots(tab, 36)) == (0, 4)
+  expect (red_dots(tab, cell_at(6, 4)), red_dots(tab, cell_at(5, 7))) == (0, 4)
 }
 
 test "the next piece isn't previewed until the crabs have settled" {
@@ -46,14 +48,14 @@ test "the next piece isn't previewed until the crabs have settled" {
 
 test "Skip, or a click on the beach, ends the show without playing a piece" {
   tab = open_in_show(time: 600ms, has_sound: true)
-  if each(true, false) { tab.click("Skip") } else { click_cell(tab, 44) }
-  expect score(tab) == "4 64 23" and on_cell(tab, 44) == "Open sand"
+  if each(true, false) { tab.click("Skip") } else { click_cell(tab, cell_at(6, 8)) }
+  expect score(tab) == "4 64 23" and on_cell(tab, cell_at(6, 8)) == "Open sand"
   expect tab.count(css(".crab.out")) == 0
 }
 
 test "a double click plays once, and doesn't skip the show" {
   tab = open_tab("/?beach=1")
-  tab.double_click(css("#cell-26"))
+  tab.double_click(cell_button(cell_at(4, 5)))
   expect tab.is_visible("Skip")
   wait(10s)
   expect score(tab) == "4 64 23"
@@ -61,10 +63,12 @@ test "a double click plays once, and doesn't skip the show" {
 
 test "a double click during a show only skips it, and a separate click then plays" {
   tab = open_in_show(time: 600ms)
-  tab.double_click(css("#cell-44"))
-  expect not tab.is_visible("Skip") and score(tab) == "4 64 23" and on_cell(tab, 44) == "Open sand"
-  click_cell(tab, 44)
-  expect score(tab) == "4 64 22" and on_cell(tab, 44) == "Lane"
+  tab.double_click(cell_button(cell_at(6, 8)))
+  expect not tab.is_visible("Skip")
+    and score(tab) == "4 64 23"
+    and on_cell(tab, cell_at(6, 8)) == "Open sand"
+  click_cell(tab, cell_at(6, 8))
+  expect score(tab) == "4 64 22" and on_cell(tab, cell_at(6, 8)) == "Lane"
 }
 
 test "an undo in the middle of a chain, here or in another tab, sends everyone home" {
@@ -85,6 +89,6 @@ test "a reload in the middle of a chain keeps all of it" {
 test "someone who asks for less motion gets the result at once" {
   tab = open_tab("/?beach=1")
   tab.set_reduced_motion(true)
-  click_cell(tab, 26)
+  click_cell(tab, cell_at(4, 5))
   expect score(tab) == "4 64 23"
 }

@@ -69,7 +69,7 @@ test "removing the open beach stops its show, and leaves a sound save with nothi
   tab = open_muted("/?beach=1")
   expect tab.count(css(".suggestion")) == 1
   tab.click("Piece 3: Whelk 7")
-  click_cell(tab, 26)
+  click_cell(tab, cell_at(4, 5))
   expect rows(tab) == [beach_1] and tab.count(css("button", text: "Skip")) == 1
   remove_beach(tab, "Beach 1")
   tab.click("Close")
@@ -103,7 +103,7 @@ test "a removal that can't be saved removes nothing, then or with a later save" 
     tab.set_storage_full(false)
     tab.click("Beaches and puzzles")
     tab.click(css(".puzzle:first-child"))
-    play_at(tab, 16)
+    play_at(tab, cell_at(3, 2))
   }
 
   tab.visit("/?beach=20270108")
@@ -115,7 +115,7 @@ test "a removed beach keeps its hints used, and only a turn lists it again" {
   set_time_limit(120s)
   (tab, other) = (open_muted("/?beach=1"), open_muted("/?beach=2"))
   tab.press("h")
-  if each(true, false) { play_at(tab, 26) }
+  if each(true, false) { play_at(tab, cell_at(4, 5)) }
   expect rows(tab).size == 1 and rows(other).size == 1
   remove_beach(tab, "Beach 1")
   expect rows(tab).is_empty() and rows(other).is_empty()
@@ -125,14 +125,14 @@ test "a removed beach keeps its hints used, and only a turn lists it again" {
   tab.store(:local, "logbook", not_a_logbook)
   expect rows(tab).is_empty()
   tab.reload()
-  play_at(tab, 26)
+  play_at(tab, cell_at(4, 5))
   expect rows(other) == ["Beach 1 ☆☆☆ 4 64 1 2 Remove"]
 }
 
 test "a yes to Start over doesn't bring back a beach that was removed while it was asked" {
   set_time_limit(120s)
   (tab, other) = (open_muted("/?beach=1"), open_muted("/?beach=2"))
-  play_at(tab, 26)
+  play_at(tab, cell_at(4, 5))
   tab.click("Start over")
   expect rows(other) == [beach_1]
   remove_beach(other, "Beach 1")
@@ -144,11 +144,11 @@ test "a tab that missed a removal neither lists the beach nor saves it back" {
   set_time_limit(120s)
   tab = open_muted("/?beach=1")
   tab.press("h")
-  for cell in [26, 44] { play_at(tab, cell) }
+  for cell in [cell_at(4, 5), cell_at(6, 8)] { play_at(tab, cell) }
   tab.store(:local, "removed.1", "true", is_heard: false)
   tab.store(:local, "logbook", old_save, is_heard: false)
   match each("look", "play", "undo") {
-    "play" => click_cell(tab, 0)
+    "play" => click_cell(tab, cell_at(1, 1))
     "undo" => tab.click("Undo")
     else => {}
   }
@@ -165,7 +165,7 @@ test "a removal loses no turn that the tab hadn't heard of, on that beach or ano
   if is_same_beach {
     _ = newer.visits[0].plays.pop()
   } else {
-    plays: List<Play> = [Play { card: 0, cell: 26 }]
+    plays: List<Play> = [Play { card: 0, cell: cell_at(4, 5) }]
     newer.visits.insert(0, Visit { level: :beach(1), plays, best_chain: 4, best_joy: 64 })
   }
 
@@ -184,7 +184,7 @@ test "a removal is saved along with turns that couldn't be, unless another tab h
   set_time_limit(120s)
   tab = open_muted("/?beach=1", saved: old_save)
   tab.set_storage_full(true)
-  play_at(tab, 26)
+  play_at(tab, cell_at(4, 5))
   tab.set_storage_full(false)
   is_overtaken = each(true, false)
   if is_overtaken { play_at(open_muted("/?beach=2"), cell_at(5, 7)) }

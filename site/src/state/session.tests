@@ -1,7 +1,7 @@
 import json
 import random
 import test_tabs { BrowserTab, css, open_blank_tab }
-import ../helpers { click_cell, held, on_cell, open_muted, pieces, play_at, score }
+import ../helpers { cell_at, click_cell, held, on_cell, open_muted, pieces, play_at, score }
 import ../rules/day
 import ../rules/grid { cells }
 import ../rules/logbook { Logbook, Visit }
@@ -96,7 +96,7 @@ test "two tabs that play, undo, reload and start over agree with a pile of games
 
 test "games that were saved by the first version come back as they ended" {
   tab = open_muted("/?beach=20270108", saved: old_save)
-  expect score(tab) == "7 1,453 0" and on_cell(tab, 31) == "Claude, size 12, squeeze 6"
+  expect score(tab) == "7 1,453 0" and on_cell(tab, cell_at(5, 2)) == "Claude, size 12, squeeze 6"
   tab.visit("/?puzzle=3")
   expect score(tab) == "5 105 0" and tab.is_visible("Solved!")
 }
@@ -128,21 +128,26 @@ fn save_unheard(tab: BrowserTab, game: Game) -> Text {
 
 test "a tab that missed three turns doesn't replace them with its own" {
   tab = open_muted("/?beach=1")
-  _ = save_unheard(tab, day_after([26, 0, 1]))
-  play_at(tab, 44)
+  _ = save_unheard(tab, day_after([cell_at(4, 5), cell_at(1, 1), cell_at(1, 2)]))
+  play_at(tab, cell_at(6, 8))
   tab.reload()
-  expect_to_show(tab, day_after([26, 0, 1]))
+  expect_to_show(tab, day_after([cell_at(4, 5), cell_at(1, 1), cell_at(1, 2)]))
 }
 
 test "whatever a tab does to a game that has changed unheard, it loses nothing and catches up" {
   set_time_limit(120s)
   tab = open_muted("/?beach=1")
-  for cell in [26, 0] { play_at(tab, cell) }
-  others: List<List<Int>> = [[], [26], [26, 1], [26, 0, 1]]
+  for cell in [cell_at(4, 5), cell_at(1, 1)] { play_at(tab, cell) }
+  others: List<List<Int>> = [
+    [],
+    [cell_at(4, 5)],
+    [cell_at(4, 5), cell_at(1, 2)],
+    [cell_at(4, 5), cell_at(1, 1), cell_at(1, 2)],
+  ]
   newer = day_after(others[each(0..others.size)])
   text = save_unheard(tab, newer)
   match each("play", "undo", "start over") {
-    "play" => click_cell(tab, 44)
+    "play" => click_cell(tab, cell_at(6, 8))
     "undo" => tab.click("Undo")
     else => {
       tab.click("Start over")
@@ -157,18 +162,21 @@ test "whatever a tab does to a game that has changed unheard, it loses nothing a
 
 test "a game that changed unheard on another level is kept, and doesn't hold up this one" {
   tab = open_muted("/?puzzle=1")
-  _ = save_unheard(tab, day_after([26, 0]))
-  play_at(tab, 16)
+  _ = save_unheard(tab, day_after([cell_at(4, 5), cell_at(1, 1)]))
+  play_at(tab, cell_at(3, 2))
   expect tab.is_visible("Solved!")
   tab.visit("/?beach=1")
-  expect_to_show(tab, day_after([26, 0]))
+  expect_to_show(tab, day_after([cell_at(4, 5), cell_at(1, 1)]))
 }
 
 test "a damaged save doesn't stop the next turn from being saved" {
-  on_a_rock = Logbook { visits: [Visit { level: :beach(1), plays: [Play { card: 0, cell: 36 }] }] }
+  on_a_rock = Logbook {
+    visits: [Visit { level: :beach(1), plays: [Play { card: 0, cell: cell_at(5, 7) }] }],
+  }
+
   tab = open_muted("/?beach=1")
   tab.store(:local, "logbook", each(not_a_logbook, json.encode(on_a_rock)))
-  play_at(tab, 26)
+  play_at(tab, cell_at(4, 5))
   tab.reload()
-  expect_to_show(tab, day_after([26]))
+  expect_to_show(tab, day_after([cell_at(4, 5)]))
 }

@@ -1,5 +1,5 @@
 import test_tabs { open_tab, wait }
-import ../helpers { click_cell }
+import ../helpers { cell_at, click_cell }
 
 test "the sound stays off after a reload" with test_tabs {
   tab = open_tab("/")
@@ -19,7 +19,7 @@ fn heard() -> List<F64> { Speaker.play.calls.map(call => call.args.frequency.rou
 
 test "a chain thuds, climbs a note for each move, and ends in a flourish"
     with test_tabs, Speaker = Listener {} {
-  click_cell(open_tab("/?beach=1"), 26)
+  click_cell(open_tab("/?beach=1"), cell_at(4, 5))
   wait(10s)
   expect heard() == [131.0, 262.0, 294.0, 330.0, 392.0, 262.0, 294.0, 330.0, 392.0, 440.0]
 }
@@ -27,10 +27,10 @@ test "a chain thuds, climbs a note for each move, and ends in a flourish"
 test "turning the sound off silences the rest of a chain, and the next one"
     with test_tabs, Speaker = Listener {} {
   tab = open_tab("/?beach=1")
-  click_cell(tab, 26)
+  click_cell(tab, cell_at(4, 5))
   tab.click("Sound")
   wait(10s)
-  click_cell(tab, 44)
+  click_cell(tab, cell_at(6, 8))
   wait(10s)
   expect heard() == [131.0]
 }

@@ -30,7 +30,11 @@ test "with a damaged save, another tab's turn leaves this tab's unsaved turns an
 // The old save, with a turn on this beach too.
 fn with_turn_on(beach: u32) -> Text {
   var logbook = json.decode<Logbook>(old_save)
-  logbook.visits.push(Visit { level: :beach(beach), plays: [Play { card: 0, cell: 0 }] })
+  logbook.visits.push(Visit {
+    level: :beach(beach),
+    plays: [Play { card: 0, cell: cell_at(1, 1) }],
+  })
+
   json.encode(logbook)
 }
 
