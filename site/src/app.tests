@@ -1,6 +1,5 @@
 import test_tabs { css, open_blank_tab, wait }
 import ./helpers { cell_at, held, on_cell, open_muted, pieces, play_at, score }
-import ./samples { not_a_logbook }
 
 with test_tabs
 
@@ -37,31 +36,6 @@ test "a click on a crab or a rock costs nothing" {
   play_at(tab, cell_at(4, 4))
   play_at(tab, cell_at(5, 7))
   expect score(tab) == "0 0 24"
-}
-
-test "a game survives a reload, and two tabs take turns at it" {
-  tab = open_muted("/?beach=1")
-  other = open_muted("/?beach=1")
-  elsewhere = open_muted("/?puzzle=2")
-  play_at(tab, cell_at(4, 5))
-  play_at(elsewhere, cell_at(1, 1))
-  play_at(other, cell_at(6, 8))
-  tab.reload()
-  elsewhere.reload()
-  expect (score(tab), score(other), score(elsewhere)) == ("4 64 22", "4 64 22", "0 0 1")
-}
-
-test "a damaged save, or an address that names no level, gives a fresh beach" {
-  tab = open_muted(each("/", "/?puzzle=9", "/?beach=-1", "/?beach=crab"), saved: not_a_logbook)
-  expect score(tab) == "0 0 24"
-}
-
-test "the game goes on when it can't be saved" {
-  tab = open_muted("/?beach=1")
-  tab.set_storage_full(true)
-  play_at(tab, cell_at(4, 5))
-  play_at(tab, cell_at(6, 8))
-  expect score(tab) == "4 64 22"
 }
 
 test "the beach and the hand fit on a phone together" {

@@ -1,8 +1,10 @@
 // Ways to open the page, act on it and read it back, for all of its tests.
 import test_tabs { BoundingBox, BrowserTab, css, open_blank_tab, open_tab, wait }
 import ./board/geometry { center }
+import ./rules/game { Game }
 import ./rules/grid { Cell }
 import ./samples { no_beaches, old_save }
+import ./words { crab_name, tile_name }
 
 pub data Screen { width: Int, height: Int, is_touch: Bool = false }
 
@@ -87,6 +89,13 @@ pub fn play_at(tab: BrowserTab, cell: Int) {
   if tab.is_visible("Skip") { tab.click("Skip") }
 }
 
+// Plays while storage is full, and then makes room.
+pub fn play_unsaved(tab: BrowserTab, cells: [Int]) {
+  tab.set_storage_full(true)
+  for cell in cells { play_at(tab, cell) }
+  tab.set_storage_full(false)
+}
+
 // The longest chain, the joy and the turns left.
 pub fn score(tab: BrowserTab) -> Text { tab.texts(css(".scoreboard dd")).join(" ") }
 
@@ -133,4 +142,17 @@ pub fn rows(tab: BrowserTab) -> List<Text> {
 pub fn remove_beach(tab: BrowserTab, title: Str) {
   tab.click("Remove {title}")
   tab.click(css("[role=alertdialog] button", text: "Remove"))
+}
+
+pub fn expect_to_show(tab: BrowserTab, game: Game) {
+  expect score(tab) == "{game.longest_chain} {game.joy.with_commas()} {game.turns_left}"
+  expect pieces(tab) == game.hand.map(tile_name).join(", ")
+  for i in 0..min(3, game.turns_left - 1) {
+    expect tab.attribute(css(".coming:nth-child({i + 2})"), "aria-label") == tile_name(game.deck[i])
+  }
+
+  expect tab.count(css(".board .crab")) == game.village.crabs.size
+  for id, crab in game.village.crabs {
+    expect on_cell(tab, crab.home) == "{crab_name(id)}, size {crab.size}, squeeze {crab.squeeze}"
+  }
 }

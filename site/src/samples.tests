@@ -1,7 +1,7 @@
 // The saves, rows and notices that several of the page's tests share. The words are spelled out,
 // and not taken from the page's code, so that a change to them is noticed.
 import json
-import ./rules/game { Game }
+import ./rules/game { Game, Play }
 import ./rules/level { Level }
 import ./rules/logbook { Logbook }
 
@@ -12,6 +12,11 @@ pub const old_save: Str = embed "state/golden/first_logbook.json"
 pub const damaged_save: Text = old_save.replace("1453},", "1453},7,")
 
 pub const not_a_logbook = "[not a logbook"
+
+// Beach 1, after the first piece has been played on each of these cells.
+pub fn day_after(played_cells: [Int]) -> Game {
+  Level.beach(1).replay(played_cells.map(cell => Play { card: 0, cell }))
+}
 
 // A save that has just this game in it.
 pub fn save_of(level: Level, game: Game) -> Text {

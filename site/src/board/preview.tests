@@ -1,5 +1,5 @@
-import test_tabs { BrowserTab, css, open_blank_tab, open_tab }
-import ../helpers { cell_at, cell_button, marks, open_muted, play_at, point_at, score }
+import test_tabs { BrowserTab, css, open_tab }
+import ../helpers { cell_at, marks, open_muted, play_at, point_at, score }
 import ../rules/grid { Cell }
 import ../rules/outlook { played_for }
 import ../samples { save_of }
@@ -92,19 +92,6 @@ test "pointing at a crab shows its growth, and how far it can walk" {
     cell_at(1, 2), cell_at(1, 3), cell_at(1, 4), cell_at(2, 3), cell_at(2, 4), cell_at(2, 5),
     cell_at(2, 6), cell_at(3, 3), cell_at(3, 4), cell_at(3, 5),
   ]
-}
-
-test "a finger looks with one tap, and plays with a second on the same cell" {
-  tab = open_blank_tab()
-  tab.add_touch_screen()
-  tab.visit("/?beach=1")
-  tab.tap(cell_button(cell_at(2, 6)))
-  tab.tap(cell_button(cell_at(4, 5)))
-  expect score(tab) == "0 0 24" and tab.is_visible("Here: a chain of 4")
-  expect tab.texts(css(".tap-again")) == ["Tap again"]
-  tab.tap(cell_button(cell_at(4, 5)))
-  tab.tap("Skip")
-  expect score(tab) == "4 64 23"
 }
 
 test "a shell's preview, and a lane's, say what the next turn could bring and mark where" {

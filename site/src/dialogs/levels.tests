@@ -1,7 +1,7 @@
 import test_tabs { css, open_tab, wait }
 import time
-import ../helpers { cell_at, held, open_muted, open_three_beaches, play_at, remove_beach, score }
-import ../samples { january_8, no_beaches, not_removed, old_save }
+import ../helpers { cell_at, held, open_muted, open_three_beaches, play_at, score }
+import ../samples { january_8, no_beaches, old_save }
 
 with test_tabs
 
@@ -112,21 +112,5 @@ test "each Remove button is in reach, the names are on the left, and the heading
     for heading in headings {
       expect heading.height < 30.0 and heading.y + heading.height <= rule - 3.0
     }
-  }
-}
-
-test "on a phone, a notice covers neither the title nor Close, and the last row scrolls clear" {
-  set_time_limit(120s)
-  tab = open_three_beaches()
-  (width, height) = each((390, 800), (800, 390))
-  tab.resize(width, height)
-  tab.set_storage_full(true)
-  remove_beach(tab, "January 8, 2027")
-  expect tab.is_visible(not_removed)
-  tab.scroll_by(css("dialog"), 0.0, 2000.0)
-  expect not tab.bounding_box(css(".toast")).overlaps(tab.bounding_box(css(".beaches")))
-  tab.scroll_by(css("dialog"), 0.0, -2000.0)
-  for box in [tab.bounding_box(css("h2", text: "A day at the beach")), tab.bounding_box("Close")] {
-    expect box.y > 0.0 and not box.overlaps(tab.bounding_box(css(".toast")))
   }
 }

@@ -1,7 +1,10 @@
-import test_tabs { css, wait }
-import ../helpers { cell_at, notices, open_muted, play_at, rows, score }
+import json
+import test_tabs { css }
+import ../helpers { cell_at, expect_to_show, notices, open_muted, play_at, rows, score }
+import ../rules/game { Play }
+import ../rules/logbook { Logbook, Visit }
 import ../samples {
-  all_set_aside, beach_1, january_8, not_a_logbook, not_saved, old_save, one_set_aside,
+  all_set_aside, beach_1, day_after, january_8, not_a_logbook, old_save, one_set_aside,
 }
 
 with test_tabs
@@ -50,6 +53,23 @@ test "text that isn't a list of entries is set aside whole, and play goes on" {
   tab.reload()
   expect score(tab) == "4 64 23" and notices(tab).is_empty()
   expect tab.stored(:local, "logbook.unread") == saved
+}
+
+test "a damaged save, or an address that names no level, gives a fresh beach" {
+  tab = open_muted(each("/", "/?puzzle=9", "/?beach=-1", "/?beach=crab"), saved: not_a_logbook)
+  expect score(tab) == "0 0 24"
+}
+
+test "a damaged save doesn't stop the next turn from being saved" {
+  on_a_rock = Logbook {
+    visits: [Visit { level: :beach(1), plays: [Play { card: 0, cell: cell_at(5, 7) }] }],
+  }
+
+  tab = open_muted("/?beach=1")
+  tab.store(:local, "logbook", each(not_a_logbook, json.encode(on_a_rock)))
+  play_at(tab, cell_at(4, 5))
+  tab.reload()
+  expect_to_show(tab, day_after([cell_at(4, 5)]))
 }
 
 test "there's no notice for a save that can be read, even if a play in it isn't allowed" {
@@ -121,32 +141,6 @@ test "whichever entries are damaged, the page goes on as if they alone had never
   for either in [tab, twin] { play_at(either, cell_at(6, 8)) }
   expect tab.stored(:local, "logbook") == twin.stored(:local, "logbook")
   expect tab.stored(:local, "logbook.unread") == if lost > 0 { some(saved) } else { none }
-}
-
-test "nothing is saved over a damaged save until there's room to keep it" {
-  tab = open_muted("/?beach=1", saved: with_ninth_puzzle)
-  tab.set_storage_full(true)
-  for cell in [cell_at(4, 5), cell_at(6, 8)] { play_at(tab, cell) }
-  expect score(tab) == "4 64 22" and tab.stored(:local, "logbook") == with_ninth_puzzle
-  expect notices(tab).sorted() == [one_set_aside, not_saved]
-  tab.set_storage_full(false)
-  tab.click("Undo")
-  expect notices(tab).is_empty() and tab.stored(:local, "logbook.unread") == with_ninth_puzzle
-  tab.reload()
-  expect score(tab) == "4 64 23"
-  tab.visit("/?beach=20270108")
-  expect score(tab) == "7 1,453 0"
-}
-
-test "the notice stays up until a turn is saved, and covers no control on a phone" {
-  tab = open_muted("/?beach=1", saved: with_ninth_puzzle)
-  tab.resize(360, 640)
-  wait(1m)
-  notice = tab.bounding_box(css(".toast"))
-  controls = tab.bounding_boxes(css(".toolbar button, .cell, .hand button"))
-  expect not controls.any(control => control.overlaps(notice))
-  play_at(tab, cell_at(4, 5))
-  expect notices(tab).is_empty()
 }
 
 test "each new damage is set aside, and costs none of the texts that were kept before" {

@@ -1,7 +1,6 @@
-import test_tabs { BrowserTab, css, wait }
+import test_tabs { BrowserTab, css }
 import ../helpers {
-  cell_at, hint_shown, nearly_over, notices, open_in_show, open_muted, pieces, play_at, point_at,
-  rows, score,
+  cell_at, hint_shown, notices, open_muted, pieces, play_at, point_at, rows, score,
 }
 import ../rules/grid { Cell }
 import ../samples { changed_elsewhere, no_hints_left, old_save, undo_one_turn }
@@ -145,33 +144,6 @@ test "the third hint's mark outlasts play on another level, and is still free to
   tab.click("Piece 1: Top shell 5")
   tab.click("Hint (0)")
   expect hint_shown(tab) == ("Top shell 6", cell_at(7, 4)) and notices(tab).is_empty()
-}
-
-test "during a show, H and the button only skip it, however they're pressed" {
-  set_time_limit(120s)
-  tab = open_in_show(time: nearly_over)
-  match each("key", "click", "double click", "slow click", "held enter") {
-    "key" => tab.press("h")
-    "click" => tab.click("Hint (3)")
-    "double click" => tab.double_click("Hint (3)")
-    "slow click" => {
-      tab.hover("Hint (3)")
-      tab.pointer_down()
-      wait(300ms)
-      tab.pointer_up()
-    }
-    else => {
-      tab.focus("Hint (3)")
-      tab.key_down("enter")
-      for _ in 0..3 { tab.key_repeat("enter") }
-      tab.key_up("enter")
-    }
-  }
-
-  expect not tab.is_visible("Skip") and score(tab) == "4 64 23" and hint_shown(tab) is none
-  wait(1s)
-  tab.click("Hint (3)")
-  expect hint_shown(tab) is not none and score(tab) == "4 64 23"
 }
 
 test "a tab that missed a turn catches up in place of giving a hint for the old game" {

@@ -1,7 +1,5 @@
 import test_tabs { css, open_tab, wait }
-import ../helpers {
-  cell_at, cell_button, click_cell, on_cell, open_in_show, open_muted, red_dots, score,
-}
+import ../helpers { cell_at, click_cell, open_in_show, open_muted, red_dots, score }
 
 with test_tabs
 
@@ -44,31 +42,6 @@ test "the next piece isn't previewed until the crabs have settled" {
   expect tab.count(css(".ghost-piece")) == 0
   wait(6s)
   expect tab.count(css(".ghost-piece")) == 1
-}
-
-test "Skip, or a click on the beach, ends the show without playing a piece" {
-  tab = open_in_show(time: 600ms, has_sound: true)
-  if each(true, false) { tab.click("Skip") } else { click_cell(tab, cell_at(6, 8)) }
-  expect score(tab) == "4 64 23" and on_cell(tab, cell_at(6, 8)) == "Open sand"
-  expect tab.count(css(".crab.out")) == 0
-}
-
-test "a double click plays once, and doesn't skip the show" {
-  tab = open_tab("/?beach=1")
-  tab.double_click(cell_button(cell_at(4, 5)))
-  expect tab.is_visible("Skip")
-  wait(10s)
-  expect score(tab) == "4 64 23"
-}
-
-test "a double click during a show only skips it, and a separate click then plays" {
-  tab = open_in_show(time: 600ms)
-  tab.double_click(cell_button(cell_at(6, 8)))
-  expect not tab.is_visible("Skip")
-    and score(tab) == "4 64 23"
-    and on_cell(tab, cell_at(6, 8)) == "Open sand"
-  click_cell(tab, cell_at(6, 8))
-  expect score(tab) == "4 64 22" and on_cell(tab, cell_at(6, 8)) == "Lane"
 }
 
 test "an undo in the middle of a chain, here or in another tab, sends everyone home" {

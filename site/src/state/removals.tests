@@ -180,22 +180,6 @@ test "a removal loses no turn that the tab hadn't heard of, on that beach or ano
   }
 }
 
-test "a removal is saved along with turns that couldn't be, unless another tab has saved since" {
-  set_time_limit(120s)
-  tab = open_muted("/?beach=1", saved: old_save)
-  tab.set_storage_full(true)
-  play_at(tab, cell_at(4, 5))
-  tab.set_storage_full(false)
-  is_overtaken = each(true, false)
-  if is_overtaken { play_at(open_muted("/?beach=2"), cell_at(5, 7)) }
-  expect rows(tab) == [beach_1, january_8]
-  remove_beach(tab, "January 8, 2027")
-  expect notices(tab).has(not_removed) == is_overtaken
-  expect rows(tab) == if is_overtaken { [beach_1, january_8] } else { [beach_1] }
-  tab.reload()
-  expect rows(tab) == if is_overtaken { [beach_2, january_8] } else { [beach_1] }
-}
-
 test "a removal from a damaged save keeps its text and its other games, or else does nothing" {
   set_time_limit(120s)
   tab = open_muted("/?beach=1", saved: damaged_save)

@@ -1,27 +1,14 @@
 import json
 import random
 import test_tabs { BrowserTab, css, open_blank_tab }
-import ../helpers { cell_at, click_cell, held, on_cell, open_muted, pieces, play_at, score }
+import ../helpers { cell_at, click_cell, expect_to_show, held, on_cell, open_muted, play_at, score }
 import ../rules/day
 import ../rules/grid { cells }
-import ../rules/logbook { Logbook, Visit }
-import ../samples { changed_elsewhere, not_a_logbook, old_save, save_of }
-import ../words { crab_name, tile_name }
+import ../rules/logbook { Logbook }
+import ../samples { changed_elsewhere, day_after, old_save, save_of }
+import ../words { tile_name }
 
 with test_tabs
-
-fn expect_to_show(tab: BrowserTab, game: Game) {
-  expect score(tab) == "{game.longest_chain} {game.joy.with_commas()} {game.turns_left}"
-  expect pieces(tab) == game.hand.map(tile_name).join(", ")
-  for i in 0..min(3, game.turns_left - 1) {
-    expect tab.attribute(css(".coming:nth-child({i + 2})"), "aria-label") == tile_name(game.deck[i])
-  }
-
-  expect tab.count(css(".board .crab")) == game.village.crabs.size
-  for id, crab in game.village.crabs {
-    expect on_cell(tab, crab.home) == "{crab_name(id)}, size {crab.size}, squeeze {crab.squeeze}"
-  }
-}
 
 fn make_on_page(tab: BrowserTab, play: Play) {
   tab.click(css(".piece:nth-child({play.card + 1})"))
@@ -29,6 +16,18 @@ fn make_on_page(tab: BrowserTab, play: Play) {
 }
 
 fn open_cells(game: Game) -> List<Int> { cells.filter(cell => game.village.is_open(cell)) }
+
+test "a game survives a reload, and two tabs take turns at it" {
+  tab = open_muted("/?beach=1")
+  other = open_muted("/?beach=1")
+  elsewhere = open_muted("/?puzzle=2")
+  play_at(tab, cell_at(4, 5))
+  play_at(elsewhere, cell_at(1, 1))
+  play_at(other, cell_at(6, 8))
+  tab.reload()
+  elsewhere.reload()
+  expect (score(tab), score(other), score(elsewhere)) == ("4 64 22", "4 64 22", "0 0 1")
+}
 
 test "a whole day is undone one turn at a time, and each piece goes back into the hand" {
   set_time_limit(120s)
@@ -115,10 +114,6 @@ test "today's beach goes by the date where the player is" {
   expect_to_show(tab, day.deal(number))
 }
 
-fn day_after(played_cells: [Int]) -> Game {
-  Level.beach(1).replay(played_cells.map(cell => Play { card: 0, cell }))
-}
-
 // Saves a game as another tab would, while this one was frozen and couldn't hear of it.
 fn save_unheard(tab: BrowserTab, game: Game) -> Text {
   text = save_of(:beach(1), game)
@@ -167,16 +162,4 @@ test "a game that changed unheard on another level is kept, and doesn't hold up 
   expect tab.is_visible("Solved!")
   tab.visit("/?beach=1")
   expect_to_show(tab, day_after([cell_at(4, 5), cell_at(1, 1)]))
-}
-
-test "a damaged save doesn't stop the next turn from being saved" {
-  on_a_rock = Logbook {
-    visits: [Visit { level: :beach(1), plays: [Play { card: 0, cell: cell_at(5, 7) }] }],
-  }
-
-  tab = open_muted("/?beach=1")
-  tab.store(:local, "logbook", each(not_a_logbook, json.encode(on_a_rock)))
-  play_at(tab, cell_at(4, 5))
-  tab.reload()
-  expect_to_show(tab, day_after([cell_at(4, 5)]))
 }

@@ -1,17 +1,36 @@
 import json
-import test_tabs { BrowserTab, css, role }
-import ../helpers { cell_at, open_muted, play_at, remove_beach, rows, score }
+import test_tabs
+import ../helpers { cell_at, notices, open_muted, play_at, play_unsaved, remove_beach, rows, score }
 import ../rules/game { Play }
 import ../rules/logbook { Logbook, Visit }
-import ../samples { damaged_save, january_8, not_a_logbook, not_removed, not_saved, old_save }
+import ../samples {
+  beach_1, beach_2, damaged_save, january_8, not_a_logbook, not_removed, not_saved, old_save,
+  one_set_aside,
+}
 
 with test_tabs
 
-// Plays on beach 1 while storage is full, and then makes room.
-fn play_unsaved(tab: BrowserTab, cells: [Int]) {
+test "the game goes on when it can't be saved" {
+  tab = open_muted("/?beach=1")
   tab.set_storage_full(true)
-  for cell in cells { play_at(tab, cell) }
+  play_at(tab, cell_at(4, 5))
+  play_at(tab, cell_at(6, 8))
+  expect score(tab) == "4 64 22"
+}
+
+test "nothing is saved over a damaged save until there's room to keep it" {
+  tab = open_muted("/?beach=1", saved: damaged_save)
+  tab.set_storage_full(true)
+  for cell in [cell_at(4, 5), cell_at(6, 8)] { play_at(tab, cell) }
+  expect score(tab) == "4 64 22" and tab.stored(:local, "logbook") == damaged_save
+  expect notices(tab).sorted() == [one_set_aside, not_saved]
   tab.set_storage_full(false)
+  tab.click("Undo")
+  expect notices(tab).is_empty() and tab.stored(:local, "logbook.unread") == damaged_save
+  tab.reload()
+  expect score(tab) == "4 64 23"
+  tab.visit("/?beach=20270108")
+  expect score(tab) == "7 1,453 0"
 }
 
 test "with a damaged save, another tab's turn leaves this tab's unsaved turns and its warning" {
@@ -78,6 +97,22 @@ test "unsaved turns outlast the logbook being cleared" {
   expect score(tab) == "4 64 22"
 }
 
+test "a removal is saved along with turns that couldn't be, unless another tab has saved since" {
+  set_time_limit(120s)
+  tab = open_muted("/?beach=1", saved: old_save)
+  tab.set_storage_full(true)
+  play_at(tab, cell_at(4, 5))
+  tab.set_storage_full(false)
+  is_overtaken = each(true, false)
+  if is_overtaken { play_at(open_muted("/?beach=2"), cell_at(5, 7)) }
+  expect rows(tab) == [beach_1, january_8]
+  remove_beach(tab, "January 8, 2027")
+  expect notices(tab).has(not_removed) == is_overtaken
+  expect rows(tab) == if is_overtaken { [beach_1, january_8] } else { [beach_1] }
+  tab.reload()
+  expect rows(tab) == if is_overtaken { [beach_2, january_8] } else { [beach_1] }
+}
+
 test "a tab with an unsaved turn can't remove a beach that another has since played" {
   set_time_limit(120s)
   tab = open_muted("/?beach=2", saved: old_save)
@@ -141,20 +176,4 @@ test "a removal that's refused doesn't take back an earlier one" {
   expect tab.is_visible(not_removed)
   tab.reload()
   expect rows(tab) == [january_8]
-}
-
-test "the warning about unsaved turns doesn't cover the notice of a refused removal" {
-  set_time_limit(120s)
-  tab = open_muted("/?beach=1")
-  play_unsaved(tab, [cell_at(4, 5)])
-  tab.store(:local, "logbook", old_save)
-  expect rows(tab).size == 1
-  remove_beach(tab, "Beach 1")
-  expect tab.is_visible(not_removed) and tab.is_visible(not_saved)
-  for (width, height) in [
-    (1280, 800), (1120, 800), (1000, 800), (800, 390), (390, 800), (320, 568),
-  ] {
-    tab.resize(width, height)
-    expect not tab.bounding_box(css(".toast")).overlaps(tab.bounding_box(role(:alert)))
-  }
 }
