@@ -1,6 +1,6 @@
 import random
 import test_tabs { BrowserTab, css, wait }
-import ../helpers { Screen, middle, open_muted, phone, score, touch_at }
+import ../helpers { Screen, cell_at, cell_button, middle, open_muted, phone, score, touch_at }
 import ../rules/day
 import ../rules/game { Game, Play }
 import ../rules/grid { cells }
@@ -49,6 +49,36 @@ test "three presses at one point of a page that's scrolled to the bottom undo th
   }
 
   expect score(tab) == "6 1,054 5"
+}
+
+fn page_height(tab: BrowserTab) -> F64 { tab.bounding_box(css(".page")).height }
+
+fn tap_twice(tab: BrowserTab, cell: Int) {
+  for _ in 0..2 { tab.tap(cell_button(cell)) }
+}
+
+test "after Undo the page keeps its height, until a piece is set down or the level is left" {
+  set_time_limit(120s)
+  tab = open_muted("/?beach=1", screen: phone)
+  at_first = page_height(tab)
+  tap_twice(tab, cell_at(4, 5))
+  wait(10s)
+  taller = page_height(tab)
+  expect score(tab) == "4 64 23" and taller > at_first
+  tab.tap("Undo")
+  expect score(tab) == "0 0 24" and page_height(tab) == taller
+  if each("play", "leave") == "play" {
+    tap_twice(tab, cell_at(2, 8))
+    wait(10s)
+    expect score(tab) == "0 0 23"
+  } else {
+    tab.tap("Beaches and puzzles")
+    tab.tap("New beach")
+    tab.back()
+    expect tab.address() == "/?beach=1"
+  }
+
+  expect page_height(tab) < taller
 }
 
 // This day's title is one of the longest.

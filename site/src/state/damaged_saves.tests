@@ -177,3 +177,13 @@ test "a readable game that a damaged save brings to an open tab is carried into 
   tab.visit("/?beach=20270108")
   expect score(tab) == "7 1,453 0"
 }
+
+test "a misnamed field counts as empty with no notice, and the text that had it is kept" {
+  misnamed = old_save.replace(`"best_chain":7`, `"best_chaim":7`)
+  tab = open_muted("/?beach=1", saved: misnamed)
+  expect notices(tab).is_empty() and rows(tab) == ["January 8, 2027 ☆☆☆ 0 1,453 24 0 Remove"]
+  tab.click("Close")
+  play_at(tab, cell_at(4, 5))
+  expect tab.stored(:local, "logbook.replaced") == misnamed
+  expect tab.stored(:local, "logbook.unread") is none
+}

@@ -3,12 +3,13 @@ import json
 import random
 import test_tabs { BrowserTab, css, open_blank_tab, open_tab, wait }
 import ../helpers {
-  aimed_cell, cell_at, cell_button, click_cell, hint_shown, middle, nearly_over, on_cell,
+  aimed_cell, cell_at, cell_button, click_cell, hint_shown, middle, nearly_over, notices, on_cell,
   open_in_show, open_muted, phone, point_at, score, touch_at,
 }
 import ../rules/game { Play }
 import ../rules/grid { cells }
 import ../rules/logbook { Logbook }
+import ../samples { undo_one_turn }
 
 with test_tabs
 
@@ -99,6 +100,18 @@ test "a double click plays once, and doesn't skip the show" {
   expect tab.is_visible("Skip")
   wait(10s)
   expect score(tab) == "4 64 23"
+}
+
+test "a mouse plays the cell that it's on, even while a hint has lit another" {
+  tab = open_muted("/?beach=1")
+  point_at(tab, cell_at(4, 5))
+  tab.press("h")
+  expect aimed_cell(tab) == cell_at(7, 4)
+  tab.pointer_down()
+  tab.pointer_up()
+  tab.click("Skip")
+  expect score(tab) == "4 64 23" and on_cell(tab, cell_at(4, 5)) == "Pip, size 6, squeeze 1"
+  expect on_cell(tab, cell_at(7, 4)) == "Open sand" and tab.is_visible("Hint (2)")
 }
 
 test "a finger looks with one tap, and plays with a second on the same cell" {
@@ -203,6 +216,12 @@ test "Enter, Left and Enter skip a show and play, with no pause" {
   expect score(tab) == "4 64 22" and on_cell(tab, cell_at(6, 7)) == "Lane"
 }
 
+test "Enter and Space are different keys, so one skips a show and the other plays at once" {
+  tab = open_in_show(mouse_on: sand)
+  for key in ["enter", "space"] { tab.press(key) }
+  expect score(tab) == "4 64 22" and on_cell(tab, sand) == "Lane"
+}
+
 test "during a show, H and the button only skip it, however they're pressed" {
   set_time_limit(120s)
   tab = open_in_show(time: nearly_over)
@@ -241,6 +260,23 @@ test "two quick presses of H, or taps on Hint, only skip a show, and a later one
 
   if is_key { tab.press("h") } else { tab.tap("Hint (3)") }
   expect hint_shown(tab) is not none and tab.is_visible("Hint (2)")
+}
+
+test "a quick second H asks for nothing even in a puzzle, and a later refusal lasts ten seconds" {
+  tab = open_muted("/?puzzle=2")
+  click_cell(tab, cell_at(4, 1))
+  expect tab.is_visible("Skip")
+  tab.press("h")
+  wait(120ms)
+  tab.press("h")
+  expect not tab.is_visible("Skip") and score(tab) == "2 10 1" and notices(tab).is_empty()
+  wait(1s)
+  tab.press("h")
+  expect notices(tab) == [undo_one_turn]
+  wait(9s)
+  expect notices(tab) == [undo_one_turn]
+  wait(2s)
+  expect notices(tab).is_empty()
 }
 
 // Each way to skip a show that would otherwise spend something.

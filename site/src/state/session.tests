@@ -1,7 +1,9 @@
 import json
 import random
-import test_tabs { BrowserTab, css, open_blank_tab }
-import ../helpers { cell_at, click_cell, expect_to_show, held, on_cell, open_muted, play_at, score }
+import test_tabs { BrowserTab, css, open_blank_tab, wait }
+import ../helpers {
+  cell_at, click_cell, expect_to_show, held, on_cell, open_muted, play_at, rows, score,
+}
 import ../rules/day
 import ../rules/grid { cells }
 import ../rules/logbook { Logbook }
@@ -112,6 +114,17 @@ test "today's beach goes by the date where the player is" {
   tab.set_time_zone(zone)
   tab.visit("/")
   expect_to_show(tab, day.deal(number))
+}
+
+test "a link with a bad number opens today's beach, which is another one after midnight" {
+  tab = open_muted("/?beach=1.")
+  expect tab.texts(css(".heading h2")) == ["March 1, 2027"]
+  play_at(tab, cell_at(4, 5))
+  expect score(tab) == "4 64 23"
+  wait(24h)
+  tab.reload()
+  expect tab.texts(css(".heading h2")) == ["March 2, 2027"] and score(tab) == "0 0 24"
+  expect rows(tab) == ["March 1, 2027 ☆☆☆ 4 64 1 0 Remove"]
 }
 
 // Saves a game as another tab would, while this one was frozen and couldn't hear of it.

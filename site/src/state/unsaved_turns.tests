@@ -1,6 +1,8 @@
 import json
 import test_tabs
-import ../helpers { cell_at, notices, open_muted, play_at, play_unsaved, remove_beach, rows, score }
+import ../helpers {
+  Screen, cell_at, notices, open_muted, play_at, play_unsaved, remove_beach, rows, score,
+}
 import ../rules/game { Play }
 import ../rules/logbook { Logbook, Visit }
 import ../samples {
@@ -9,6 +11,9 @@ import ../samples {
 }
 
 with test_tabs
+
+// In a lower window, a damaged save's two notices would have to be dismissed to reach the list.
+const tall_window = Screen { width: 1280, height: 1200 }
 
 test "the game goes on when it can't be saved" {
   tab = open_muted("/?beach=1")
@@ -113,6 +118,22 @@ test "a removal is saved along with turns that couldn't be, unless another tab h
   expect rows(tab) == if is_overtaken { [beach_2, january_8] } else { [beach_1] }
 }
 
+test "a removal that mends a damaged save also saves its turns, and the tab hears others again" {
+  set_time_limit(120s)
+  tab = open_muted("/?beach=1", saved: damaged_save, screen: tall_window)
+  play_unsaved(tab, [cell_at(4, 5)])
+  expect notices(tab).sorted() == [one_set_aside, not_saved]
+  tab.click("Beaches and puzzles")
+  remove_beach(tab, "January 8, 2027")
+  expect notices(tab).is_empty() and not tab.is_visible(not_saved)
+  expect tab.stored(:local, "logbook.unread") == damaged_save
+
+  play_at(open_muted("/?beach=1"), cell_at(6, 8))
+  expect score(tab) == "4 64 22"
+  tab.reload()
+  expect score(tab) == "4 64 22" and rows(tab) == ["Beach 1 ☆☆☆ 4 64 2 0 Remove"]
+}
+
 test "a tab with an unsaved turn can't remove a beach that another has since played" {
   set_time_limit(120s)
   tab = open_muted("/?beach=2", saved: old_save)
@@ -132,13 +153,10 @@ test "a tab with an unsaved turn can't remove a beach that another has since pla
 
 test "with unsaved turns, a removal holds for every tab or else changes nothing and says so" {
   set_time_limit(120s)
-  tab = open_muted("/?beach=1", saved: any_first_save())
+  tab = open_muted("/?beach=1", saved: any_first_save(), screen: tall_window)
   tab.store(:local, "hints.1", "1")
   tab.store(:local, "hints.2", "1")
   play_unsaved(tab, [cell_at(4, 5)])
-
-  // In a lower window, a damaged save's two notices would have to be dismissed to reach the list.
-  tab.resize(1280, 1200)
 
   // This tab knows of a turn on beach 1, and only of a hint on beach 2.
   title = "Beach {each(1, 2)}"
