@@ -98,7 +98,7 @@ view PastBeaches(on.choose: Level) {
   task catch_up {
     restart on session.records, hint_counts.counts
 
-    saves.look_for_damage()
+    saves.catch_up()
     removals.read_again()
   }
 

@@ -12,26 +12,43 @@ import ./removals
 const logbook_key = "logbook"
 const unread_key = "logbook.unread"
 
-// The slot deals only with intact saves. Faced with a damaged one, it goes on from the last value
+// The slot deals only with sound saves. Faced with a damaged one, it goes on from the last value
 // that it had, which may lack games that can still be read.
-live saved = storage.slot(logbook_key, Logbook {}, from_text: rescue.read_intact)
+live slot = storage.slot(logbook_key, Logbook {}, from_text: rescue.read_intact)
 
-var damaged_text: Text? = none
+// A damaged save, and what could be read of it, with any turns since then that couldn't be saved.
+data Damage { text: Text, rescued: Rescued, has_unsaved_turns: Bool = false }
 
-// What could be read of that text, with any turns since then that couldn't be saved.
-var rescued = Rescued {}
-var has_unsaved_turns = false
+var damage: Damage? = none
 
-pub live records = if @damaged_text is none { @saved.value } else { @rescued.logbook }
+// The logbook in force, and whether it's saved. Both are the slot's, unless there's damage.
+pub live records = if @damage is some(found) { found.rescued.logbook } else { @slot.value }
 
-// Does `Logbook.record_over` to the newest save.
+live is_saved = if @damage is some(found) {
+  not found.has_unsaved_turns
+} else {
+  not @slot.has_failed
+}
+
+// Takes in the newest save, whether or not this tab had heard of it. That would wipe any unsaved
+// turns, so then it takes in nothing. The slot holds back in the same way by itself.
+pub fn catch_up() {
+  if @damage is not none and not @is_saved { return }
+  @slot.read_again()
+  damaged = if @slot.is_unreadable { Storage.get(:local, logbook_key) } else { none }
+  if damaged == @damage?.text { return }
+  @damage = damaged.map(text => Damage { text, rescued: rescue.salvage(text) })
+}
+
+task catch_up_on_opening { catch_up() }
+
+// The slot's own `on.outside_change` doesn't run for a save that it can't read.
+live other_tabs = storage.watch(logbook_key, on.outside_change: catch_up())
+
+// Does `Logbook.record_over` to the newest save. The turn stands even if it can't be saved.
 pub fn record_over(seen: [Play], played: Level, next: Game) -> Bool {
-  look_for_damage()
-  text = copy @damaged_text else return @saved.change(it => it.record_over(seen, played, next))
-  if not @rescued.logbook.record_over(seen, played, next) { return false }
-  @has_unsaved_turns = not save_over(text, @rescued.logbook)
-  look_for_damage()
-  true
+  catch_up()
+  change(:keep, it => it.record_over(seen, played, next))
 }
 
 // Removes a beach from the newest save. Returns false, and leaves it listed, if that can't be
@@ -39,43 +56,59 @@ pub fn record_over(seen: [Play], played: Level, next: Game) -> Bool {
 pub fn remove(beach: u32) -> Bool {
   claim if result { removals.note(beach) returned true }
 
-  look_for_damage()
   was_noted = removals.is_noted(beach)
   if not removals.note(beach) { return false }
-  is_gone = if @records.has(:beach(beach)) {
-    drop_entry(beach)
-  } else {
-    not has_unseen_entry(beach)
-  }
+  is_gone = drop_entry(beach)
 
   // A note that stayed would hide the beach in any tab that knows only of its hints.
   if not is_gone and not was_noted { removals.withdraw(beach) }
   is_gone
 }
 
-// A tab with unsaved turns hasn't taken in the games that others have saved since.
-fn has_unseen_entry(beach: u32) -> Bool {
-  if not @has_unsaved_turns and not @saved.has_failed { return false }
-  newest = Storage.get(:local, logbook_key) else return false
-  rescue.salvage(newest).logbook.has(:beach(beach))
-}
-
+// Takes a beach's entry out of the newest save, if it has one. Returns false, and changes nothing,
+// if that can't be saved.
 pub fn drop_entry(beach: u32) -> Bool {
-  if copy @damaged_text is some(text) {
-    var mended = copy @rescued.logbook
-    mended.remove(beach)
-    is_saved = save_over(text, mended)
-    if is_saved { @has_unsaved_turns = false }
-    look_for_damage()
-    return is_saved
+  catch_up()
+  if @records.has(:beach(beach)) {
+    return change(:take_back, it => {
+      it.remove(beach)
+      true
+    })
   }
 
-  earlier = copy @saved.value
-  @saved.change(it => it.remove(beach))
-  if not @saved.has_failed { return true }
+  if @is_saved { return true }
+
+  // This tab couldn't catch up, so another may have saved an entry that it mustn't save over.
+  newest = Storage.get(:local, logbook_key) else return true
+  not rescue.salvage(newest).logbook.has(:beach(beach))
+}
+
+// What becomes of a change that can't be saved.
+type IfUnsaved = keep | take_back
+
+// Changes the logbook in force, saves it if it can, and returns whether the change stands. `make`
+// may decline, by returning false.
+fn change(if_unsaved: IfUnsaved, make: pure fn(edit Logbook) -> Bool) -> Bool {
+  var mended = copy @damage else return change_slot(if_unsaved, make)
+  if not make(edit mended.rescued.logbook) { return false }
+  mended.has_unsaved_turns = not save_over(mended.text, mended.rescued.logbook)
+  stands = if_unsaved == :keep or not mended.has_unsaved_turns
+  if stands { @damage = mended }
+
+  // A tab doesn't hear of its own saves. If that one worked, this finds it sound, and the slot
+  // takes over again.
+  catch_up()
+  stands
+}
+
+fn change_slot(if_unsaved: IfUnsaved, make: pure fn(edit Logbook) -> Bool) -> Bool {
+  if if_unsaved == :keep { return @slot.change(make) }
+  earlier = copy @slot.value
+  is_made = @slot.change(make)
+  if @is_saved { return is_made }
 
   // The slot keeps a change that it couldn't save, and would slip it into the next save.
-  @saved.change(it => it = copy earlier)
+  @slot.change(it => it = copy earlier)
   false
 }
 
@@ -104,34 +137,19 @@ fn set_aside(text: Str) -> Bool {
   Storage.set(:local, unread_key, text)
 }
 
-// Takes in the newest save, whether or not this tab had heard of it. Like the slot, it takes in
-// nothing while there are unsaved turns, which that would wipe.
-pub fn look_for_damage() {
-  if @has_unsaved_turns { return }
-  @saved.read_again()
-  newest = if @saved.is_unreadable { Storage.get(:local, logbook_key) } else { none }
-  if newest == @damaged_text { return }
-  @rescued = if newest is some(text) { rescue.salvage(text) } else { Rescued {} }
-  @damaged_text = newest
-}
-
-task look_on_opening { look_for_damage() }
-
-// The slot's own `on.outside_change` doesn't run for a save that it can't read.
-live other_tabs = storage.watch(logbook_key, on.outside_change: look_for_damage())
-
 task report_damage {
-  restart on @rescued.loss
+  restart on @damage?.rescued.loss
 
-  notice = loss_notice(@rescued.loss) else return
+  notice = loss_notice(@damage?.rescued.loss else :nothing) else return
 
   // A screen reader only announces a change to the toasts' list, so that has to be painted first.
   for _ in 0..2 { _ = await Window.next_frame() }
   await warn(notice)
 }
 
+// The slot gives this warning itself for a sound save.
 task report_unsaved_turns {
-  run while @has_unsaved_turns
+  run while @damage is not none and not @is_saved
 
   await warn("Your changes couldn't be saved on this device.")
 }

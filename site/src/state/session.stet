@@ -65,7 +65,7 @@ fn save(played: Level, next: Game) -> Bool {
 // Does just that catching up, and likewise returns false if the level's game had changed.
 pub fn catch_up(played: Level) -> Bool {
   seen = copy @records.visit(played).plays
-  saves.look_for_damage()
+  saves.catch_up()
   is_as_seen = @records.visit(played).plays == seen
   if not is_as_seen { toasts.show(caught_up) }
   is_as_seen
