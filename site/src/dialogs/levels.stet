@@ -6,7 +6,6 @@ import widgets/dialog
 import ../rules/day { turns_in_a_day }
 import ../rules/level { Level, puzzle_count }
 import ../rules/logbook { Visit }
-import ../state/controls
 import ../state/hint_counts
 import ../state/removals
 import ../state/saves
@@ -124,7 +123,7 @@ view PastBeaches(on.choose: Level) {
         <button
           class="small"
           aria-label="Remove {level_title(:beach(beach.number))}"
-          on.click={controls.remove(beach.number)}
+          on.click={removals.remove(beach.number)}
         >
           "Remove"
         </button>

@@ -1,14 +1,11 @@
 // What the player is holding and pointing at, and what they can do with it.
 import widgets/dialog
-import widgets/toasts
 import ../rules/game { Play, Turn }
 import ../rules/grid { Cell }
 import ../rules/outlook { Outlook, look_ahead }
-import ../words { level_title }
 import ./panel_height
 import ./playback
 import ./removals
-import ./saves
 import ./session
 
 var chosen_card: Size = 0
@@ -83,36 +80,24 @@ pub action start_over() {
     }
   }
 
-  @chosen_card = 0
+  // The height was held for the sake of Undo, and there's now nothing to undo.
   panel_height.release()
+  start_with_first_piece()
   session.start_over(cleared)
 }
 
-// Asking again takes down the notice of an earlier failure.
-pub action remove(beach: u32) {
-  restart if running
+// The choice is a place in the hand, which means nothing once the whole hand is replaced: by
+// starting over, by removing the open beach, or by going to another level. A removal resets nothing
+// else, since it's made from the list, and the same beach stays open behind that.
+pub fn start_with_first_piece() { @chosen_card = 0 }
 
-  is_sure = await dialog.confirm(
-    "Remove {level_title(:beach(beach))}?",
-    detail: "Its game and records will be lost.",
-    accept: "Remove",
-    is_destructive: true,
-  )
-  if not is_sure or not session.catch_up(:beach(beach)) { return }
-  if not saves.remove(beach) {
-    notice = "That beach couldn't be removed on this device."
-    _ = await toasts.show_with_button(notice, "OK", kind: :warning)
-  } else if session.open_level == :beach(beach) {
-    @chosen_card = 0
-  }
-}
-
+// Another level has other cells too, so the aim goes, and so does any question about clearing the
+// last one.
 task start_each_level_afresh {
   restart on session.open_level
 
-  start_over.stop()
   panel_height.release()
-
-  @chosen_card = 0
+  start_with_first_piece()
   @aim = none
+  start_over.stop()
 }

@@ -7,7 +7,6 @@ import ../rules/level { Level }
 import ../rules/logbook { Logbook }
 import ../rules/rescue { Rescued }
 import ../words { loss_notice }
-import ./removals
 
 const logbook_key = "logbook"
 const unread_key = "logbook.unread"
@@ -49,20 +48,6 @@ live other_tabs = storage.watch(logbook_key, on.outside_change: catch_up())
 pub fn record_over(seen: [Play], played: Level, next: Game) -> Bool {
   catch_up()
   change(:keep, it => it.record_over(seen, played, next))
-}
-
-// Removes a beach from the newest save. Returns false, and leaves it listed, if that can't be
-// saved.
-pub fn remove(beach: u32) -> Bool {
-  claim if result { removals.note(beach) returned true }
-
-  was_noted = removals.is_noted(beach)
-  if not removals.note(beach) { return false }
-  is_gone = drop_entry(beach)
-
-  // A note that stayed would hide the beach in any tab that knows only of its hints.
-  if not is_gone and not was_noted { removals.withdraw(beach) }
-  is_gone
 }
 
 // Takes a beach's entry out of the newest save, if it has one. Returns false, and changes nothing,
