@@ -13,16 +13,16 @@ import ./panel/scoreboard { Scoreboard }
 import ./rules/day { Tide, tide_after }
 import ./rules/level
 import ./sea { Sea }
+import ./state/controls
 import ./state/hint_counts
 import ./state/hints
-import ./state/hurry
 import ./state/panel_height
 import ./state/playback
+import ./state/presses
 import ./state/removals
 import ./state/saves
 import ./state/session
 import ./state/sound { Speaker, WebAudio }
-import ./state/touchdown
 import ./words { level_title }
 
 with Speaker = WebAudio {}
@@ -42,10 +42,10 @@ claim before hints.mark(played, _) {
   if played is :beach(number) { hint_counts.spend(number) returned true }
 }
 
-// No button or key may ask for a hint with a press that's only meant to hurry the crabs.
-claim before hints.ask() {
-  hurry.takes_key returned false or hurry.takes_hint_click returned false
-}
+// No button or key may spend a hint or a turn with a press that's only meant to hurry the crabs.
+claim before hints.ask() { presses.meaning_of returned :spend }
+
+claim before controls.set_down(_) { presses.meaning_of returned :spend }
 
 type Dialog = levels | help
 
@@ -61,7 +61,7 @@ view Page() {
   <div
     class="page light tide-{(@tide else :morning).name}"
     on.keydown={keys.press(event)}
-    on.pointerdown={touchdown.note(event)}
+    on.pointerdown={presses.hear_touchdown(event)}
   >
     <Sea><Toolbar/></Sea>
     <main>

@@ -1,8 +1,7 @@
 // The keyboard's shortcuts. The arrow keys belong to the cells.
 import widgets/shortcuts { Command }
 import ./state/controls
-import ./state/hints
-import ./state/hurry
+import ./state/presses
 
 pub type Shortcut = hold(Size) | undo | hint
 
@@ -18,7 +17,7 @@ pub const commands: List<Command<Shortcut>> = [
 var listener = shortcuts.Listener()
 
 pub fn press(event: KeyEvent) {
-  hurry.hear(event)
+  presses.hear_key(event)
 
   // There's no Redo, so a key that's held down mustn't go on undoing.
   if event.repeat { return }
@@ -28,7 +27,7 @@ pub fn press(event: KeyEvent) {
       Window.focus("cell-{controls.cursor}")
     }
     some(:undo) => controls.undo()
-    some(:hint) => if not hurry.takes_key(event) { hints.ask() }
+    some(:hint) => presses.key_for_hint(event)
     none => {}
   }
 }

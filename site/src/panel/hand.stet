@@ -3,7 +3,7 @@ import icons { Icon }
 import ../board/tile_art { TileIcon }
 import ../state/controls
 import ../state/hints
-import ../state/hurry
+import ../state/presses
 import ../state/session
 import ../words { tile_name }
 
@@ -56,17 +56,12 @@ pub view Hand() {
 }
 
 view HintButton() {
-  // A key's click doesn't say which key it was, and Space only clicks as it comes up.
-  fn press(event: KeyEvent) {
-    if event.key is not ("Enter" | " ") { return }
-    if event.repeat or hurry.takes_key(event) { event.prevent_default() }
-  }
-
-  fn click(event: PointerEvent) {
-    if not hurry.takes_hint_click(event) and event.click_count <= 1 { hints.ask() }
-  }
-
-  <button class="ghost end" aria-keyshortcuts="H" on.keydown={press(event)} on.click={click(event)}>
+  <button
+    class="ghost end"
+    aria-keyshortcuts="H"
+    on.keydown={presses.key_on_hint_button(event)}
+    on.click={presses.click_on_hint_button(event)}
+  >
     <Icon name={icons.lightbulb}/>
     if hints.left is some(left) { "Hint ({left})" } else { "Hint" }
   </button>

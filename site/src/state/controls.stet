@@ -46,10 +46,7 @@ pub fn aim_at(cell: Cell?) {
   @cursor = cell else @cursor
 }
 
-// While the crabs are still moving, this only hurries them, since the player can't see the beach
-// as it will be.
 pub fn set_down(cell: Cell) {
-  if playback.is_playing { return playback.cut_short() }
   before = copy session.current
   turn = session.make(Play { card: @card, cell }) else return
   @aim = none
