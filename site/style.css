@@ -31,3 +31,18 @@
 h2, h3 { font-family: var(--font-heading) }
 dialog { background: var(--paper); color: var(--ink) }
 dialog h2 { font-size: 1.35rem }
+
+/* Where a notice goes. It starts at the bottom right, and Stet moves it into the topmost dialog. */
+@media (width < 52rem) or (max-height: 30rem) {
+  /* A warning stays up, and at the bottom of a phone it would cover the hand. It does go there over
+     the list of levels, whose title and Close are at the top. */
+  .toasts:not(.over-levels):has([data-kind=warning]) { --toasts-inset: 3.4rem 1rem auto auto }
+
+  /* This lets the list's last row scroll clear of it, and stay put while a removal is asked about. */
+  .levels:has(.toast, ~ dialog .toast) > .stack { padding-block-end: 3.5rem }
+}
+
+/* Stet's own warning that a save failed is at the bottom too, and would cover a notice there. */
+@media (width < 70rem) {
+  .levels:has(#notices [role=alert]) .toasts { --toasts-inset: auto 1rem 5.5rem auto }
+}

@@ -29,17 +29,6 @@ h2 { margin: 0; font-size: 1.45rem }
   .toolbar span { position: absolute; width: 1px; overflow: hidden; clip-path: inset(50%) }
 }
 
-/* A warning stays up, and at the bottom of a phone it would cover the hand. It does go there over
-   the list of levels, whose title and Close are at the top. */
-@media (width < 52rem) or (max-height: 30rem) {
-  :global(body:not(:has(.levels)) .toasts:has([data-kind=warning])) { --toasts-inset: 3.4rem 1rem auto auto }
-}
-
-/* Stet's own warning that a save failed is at the bottom too, and would cover a notice there. */
-@media (width < 70rem) {
-  :global(.levels:has(#notices [role=alert]) .toasts) { --toasts-inset: auto 1rem 5.5rem auto }
-}
-
 /* The beach moves beside the rest, and is as large as the window's height allows. */
 @media (min-width: 52rem) {
   main {

@@ -87,7 +87,7 @@ view Page() {
     if @open_dialog == :help { <Help on.close={@open_dialog = none}/> }
     <Announcer/>
     <dialog.ConfirmDialog/>
-    <toasts.ToastList/>
+    <toasts.ToastList class.over-levels={@open_dialog == :levels}/>
     <tooltips.Tooltips/>
   </div>
 }

@@ -20,8 +20,3 @@ h2, p { margin: 0 }
 
 /* The table has a ground of its own, so its last column needs a margin inside that. */
 .levels :global(:is(th, td):last-child) { padding-inline-end: 0.75rem }
-
-/* On a phone, this lets the last row scroll clear of a notice. */
-@media (width < 52rem) or (max-height: 30rem) {
-  :global(body:has(.toast)) .stack { padding-block-end: 3.5rem }
-}
