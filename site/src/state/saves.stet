@@ -74,11 +74,17 @@ type IfUnsaved = keep | take_back
 // Changes the logbook in force, saves it if it can, and returns whether the change stands. `make`
 // may decline, by returning false.
 fn change(if_unsaved: IfUnsaved, make: pure fn(edit Logbook) -> Bool) -> Bool {
-  var mended = copy @damage else return change_slot(if_unsaved, make)
-  if not make(edit mended.rescued.logbook) { return false }
-  mended.has_unsaved_turns = not save_over(mended.text, mended.rescued.logbook)
-  stands = if_unsaved == :keep or not mended.has_unsaved_turns
-  if stands { @damage = mended }
+  earlier = copy @damage else return change_slot(if_unsaved, make)
+
+  // This edits the var in place on purpose. When no code did, Stet made every copy of a logbook a
+  // deep one, and a turn took twice as long with 9,000 beaches saved.
+  if edit @damage is some(found) {
+    if not make(edit found.rescued.logbook) { return false }
+    found.has_unsaved_turns = not save_over(found.text, found.rescued.logbook)
+  }
+
+  stands = if_unsaved == :keep or @is_saved
+  if not stands { @damage = earlier }
 
   // A tab doesn't hear of its own saves. If that one worked, this finds it sound, and the slot
   // takes over again.
