@@ -74,7 +74,8 @@ type IfUnsaved = keep | take_back
 // Changes the logbook in force, saves it if it can, and returns whether the change stands. `make`
 // may decline, by returning false.
 fn change(if_unsaved: IfUnsaved, make: pure fn(edit Logbook) -> Bool) -> Bool {
-  earlier = copy @damage else return change_slot(if_unsaved, make)
+  if @damage is none { return change_slot(if_unsaved, make) }
+  earlier = if if_unsaved == :take_back { copy @damage } else { none }
 
   // This edits the var in place on purpose. When no code did, Stet made every copy of a logbook a
   // deep one, and a turn took twice as long with 9,000 beaches saved.
