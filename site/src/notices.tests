@@ -1,9 +1,10 @@
 // Where the notices go, and what they leave in sight.
-import test_tabs { css, role, wait }
+import test_tabs { BrowserTab, css, role, wait }
 import ./helpers {
-  cell_at, notices, open_muted, open_three_beaches, play_at, play_unsaved, remove_beach, rows,
+  Screen, cell_at, notices, open_muted, open_three_beaches, phone, play_at, play_unsaved,
+  remove_beach, rows,
 }
-import ./samples { damaged_save, not_removed, not_saved, old_save }
+import ./samples { damaged_save, january_8, not_removed, not_saved, old_save, one_set_aside }
 
 with test_tabs
 
@@ -48,4 +49,75 @@ test "the warning about unsaved turns doesn't cover the notice of a refused remo
     tab.resize(width, height)
     expect not tab.bounding_box(css(".toast")).overlaps(tab.bounding_box(role(:alert)))
   }
+}
+
+const sideways_phone = Screen { width: 800, height: 390, is_touch: true }
+const remove_january_8 = "Remove January 8, 2027"
+
+fn open_at_end_of_list(saved: Str, screen: Screen) -> BrowserTab {
+  tab = open_muted("/?beach=1", saved: saved, screen: screen)
+  tab.tap("Beaches and puzzles")
+  tab.scroll_by(css("dialog"), 0.0, 2000.0)
+  wait(1s)
+  tab
+}
+
+// How far down the window "Your beaches" begins.
+fn list_top(tab: BrowserTab) -> F64 { tab.bounding_box(css(".beaches")).y }
+
+type Answer = cancel | escape | yes
+
+fn answer_question(tab: BrowserTab, answer: Answer) {
+  match answer {
+    :cancel => tab.tap("Cancel")
+    :escape => tab.press("escape")
+    :yes => tab.tap(css("[role=alertdialog] button", text: "Remove"))
+  }
+
+  wait(1s)
+  expect tab.count(css("[role=alertdialog]")) == 0
+}
+
+test "Cancel and Escape leave the list where it was, with its last Remove clear of a notice" {
+  set_time_limit(120s)
+  (screen, answer) =
+    each((sideways_phone, Answer.cancel), (phone, Answer.cancel), (sideways_phone, Answer.escape))
+
+  tab = open_at_end_of_list(damaged_save, screen)
+  top = list_top(tab)
+  tab.tap(remove_january_8)
+  expect tab.is_visible("Remove January 8, 2027?") and list_top(tab) == top
+  answer_question(tab, answer)
+  expect list_top(tab) == top
+  expect notices(tab) == [one_set_aside]
+  expect not tab.bounding_box(css(".toast")).overlaps(tab.bounding_box(remove_january_8))
+}
+
+test "a removal that can't be saved leaves the list where it was, under two notices" {
+  set_time_limit(120s)
+  tab = open_at_end_of_list(damaged_save, phone)
+  tab.set_storage_full(true)
+  top = list_top(tab)
+  tab.tap(remove_january_8)
+  answer_question(tab, :yes)
+  expect notices(tab) == [not_removed, one_set_aside] and rows(tab) == [january_8]
+  expect list_top(tab) == top
+}
+
+test "with no notice, Cancel leaves the list where it was" {
+  set_time_limit(120s)
+  tab = open_at_end_of_list(old_save, sideways_phone)
+  top = list_top(tab)
+  tab.tap(remove_january_8)
+  answer_question(tab, :cancel)
+  expect notices(tab).is_empty() and list_top(tab) == top
+}
+
+test "on a phone, a yes takes away both a damaged save's last beach and its notice" {
+  set_time_limit(120s)
+  tab = open_at_end_of_list(damaged_save, sideways_phone)
+  expect notices(tab) == [one_set_aside]
+  tab.tap(remove_january_8)
+  answer_question(tab, :yes)
+  expect rows(tab).is_empty() and notices(tab).is_empty()
 }
