@@ -1,8 +1,8 @@
 // Where the notices go, and what they leave in sight.
 import test_tabs { BrowserTab, css, role, wait }
 import ./helpers {
-  Screen, cell_at, notices, open_muted, open_three_beaches, phone, play_at, play_unsaved,
-  remove_beach, rows,
+  Screen, cell_at, cell_button, notices, open_muted, open_three_beaches, phone, play_at,
+  play_unsaved, remove_beach, rows,
 }
 import ./samples { damaged_save, january_8, not_removed, not_saved, old_save, one_set_aside }
 
@@ -120,4 +120,45 @@ test "on a phone, a yes takes away both a damaged save's last beach and its noti
   tab.tap(remove_january_8)
   answer_question(tab, :yes)
   expect rows(tab).is_empty() and notices(tab).is_empty()
+}
+
+// What's wrong when the list is opened. Stet gives the warning for an unsaved turn over a sound
+// save, and the page gives the others.
+table Trouble  | is_damaged: Bool | has_unsaved_turn: Bool | lasting_notices: List<Text> {
+  nothing      | false            | false                  | []
+  damage       | true             | false                  | [one_set_aside]
+  unsaved_turn | false            | true                   | [not_saved]
+  both         | true             | true                   | [one_set_aside, not_saved]
+}
+
+// Storage is full, so a yes removes nothing. Its notice comes, and goes with the next question.
+test "whatever the notices, screen and answer, the list stays still if no beach is removed" {
+  set_time_limit(240s)
+  trouble = each(Trouble.all)
+  saved = if trouble.is_damaged { damaged_save } else { old_save }
+  tab = open_muted("/?beach=1", saved: saved, screen: phone)
+  tab.set_storage_full(true)
+  if trouble.has_unsaved_turn { tab.press_in(cell_button(cell_at(4, 5)), "enter") }
+  listed = rows(tab)
+  expect listed.size == if trouble.has_unsaved_turn { 2 } else { 1 }
+  for (width, height) in [(320, 568), (390, 800), (800, 390), (1000, 450), (1280, 600)] {
+    tab.resize(width, height)
+    for (answer, short_of_end) in [
+      (Answer.cancel, 0.0),
+      (Answer.yes, 0.0),
+      (Answer.escape, 0.0),
+      (Answer.cancel, 30.0),
+    ] {
+      // A key reaches the button even where notices cover it.
+      tab.focus(remove_january_8)
+      for distance in [2000.0, -short_of_end] { tab.scroll_by(css("dialog"), 0.0, distance) }
+      top = list_top(tab)
+      tab.press("enter")
+      expect tab.is_visible("Remove January 8, 2027?") and list_top(tab) == top
+      answer_question(tab, answer)
+      expect list_top(tab) == top and rows(tab) == listed
+      expect trouble.lasting_notices.all(notice => tab.is_visible(notice))
+      expect tab.is_visible(not_removed) == (answer == :yes)
+    }
+  }
 }
