@@ -38,8 +38,9 @@ dialog h2 { font-size: 1.35rem }
      the list of levels, whose title and Close are at the top. */
   .toasts:not(.over-levels):has([data-kind=warning]) { --toasts-inset: 3.4rem 1rem auto auto }
 
-  /* This lets the list's last row scroll clear of it, and stay put while a removal is asked about. */
-  .levels:has(.toast, ~ dialog .toast) > .stack { padding-block-end: 3.5rem }
+  /* This lets the list's last row scroll clear of it. The room is there even with no notice, since
+     losing it for a moment, as while a notice moves between dialogs, would scroll the list. */
+  .levels > .stack { padding-block-end: 3.5rem }
 }
 
 /* Stet's own warning that a save failed is at the bottom too, and would cover a notice there. */
